@@ -1,0 +1,96 @@
+// Reads the lost-property claim. It's called a query here, since `claim` is a word of Stet's.
+import ./syntax
+
+const max_depots = 64
+const max_words = 32
+const max_limit_ms = 60_000
+
+pub type Depots = List<Text> where 1 <= it.size <= max_depots
+pub type Words = List<Text> where 1 <= it.size <= max_words
+pub type Tries = Int where 1 <= it <= 5
+pub type Cap = Int where 1 <= it <= 1000
+
+pub data Query {
+  depots: Depots,
+  words: Words,
+  since: Moment,
+  deadline: Duration,
+  attempt: Duration,
+  tries: Tries,
+  show: Cap?,
+}
+
+pub type MissingLine { pub key: Text }
+
+// The lines that have been read so far.
+type Draft {
+  depots: Depots? = none,
+  words: Words? = none,
+  since: Moment? = none,
+  deadline: Duration? = none,
+  attempt: Duration? = none,
+  tries: Tries? = none,
+  show: Cap? = none,
+}
+
+pub fn parse(input: [u8]) -> Query {
+  var draft = Draft {}
+  syntax.each_line(input, line => draft.add(line))
+
+  // The order of these fields decides which missing line is reported.
+  Query {
+    depots: required(draft.depots, "depots"),
+    words: required(draft.words, "words"),
+    since: required(draft.since, "since"),
+    deadline: required(draft.deadline, "deadline"),
+    attempt: required(draft.attempt, "attempt"),
+    tries: required(draft.tries, "tries"),
+    show: draft.show,
+  }
+}
+
+fn required<T: Owned>(take value: T?, key: Str) -> T { value else fail MissingLine { key } }
+
+// Returns false if the line is unknown, repeated or ill-formed.
+fn Draft.add(edit self, line: [u8]) -> Bool {
+  (key, some(value)) = line.cut(' ') else return false
+  match key {
+    "depots" => set_once(edit @depots, parse_depots(value))
+    "words" => set_once(edit @words, parse_words(value))
+    "since" => set_once(edit @since, syntax.parse_time(value))
+    "deadline" => set_once(edit @deadline, parse_limit(value))
+    "attempt" => set_once(edit @attempt, parse_limit(value))
+    "tries" => set_once(edit @tries, parse_tries(value))
+    "show" => set_once(edit @show, parse_cap(value))
+    else => false
+  }
+}
+
+fn set_once<T: Owned>(edit slot: T?, take value: T?) -> Bool {
+  if slot is not none or value is none { return false }
+  slot = value
+  true
+}
+
+fn parse_depots(value: [u8]) -> Depots? {
+  var names = Set<Text>()
+  for field in value.split(' ') {
+    if not names.add(try syntax.parse_name(field)) { return none }
+  }
+
+  Depots.of(names.keys())
+}
+
+fn parse_words(value: [u8]) -> Words? {
+  var words = List<Text>()
+  for field in value.split(' ') { words.push(try syntax.parse_word(field)) }
+  Words.of(words)
+}
+
+fn parse_limit(value: [u8]) -> Duration? {
+  ms = try syntax.parse_integer(value)
+  if 1 <= ms <= max_limit_ms { Duration.from_ms(ms) } else { none }
+}
+
+fn parse_tries(value: [u8]) -> Tries? { Tries.of(try syntax.parse_integer(value)) }
+fn parse_cap(value: [u8]) -> Cap? { Cap.of(try syntax.parse_integer(value)) }

@@ -1,0 +1,80 @@
+import ./syntax { MalformedLine }
+
+const required_lines: List<Text> = [
+  "depots south north",
+  "words black Hat black",
+  "since 2024-05-01T00:00",
+  "deadline 60000",
+  "attempt 1",
+  "tries 5",
+]
+
+fn numbered(key: Str, count: Int) -> Text { "{key} {List.filled_by(count, i => "n{i}").join(" ")}" }
+
+test "a claim's lines may come in any order, and `show` is optional" {
+  expected = Query {
+    depots: ["south", "north"],
+    words: ["black", "Hat", "black"],
+    since: try syntax.parse_time("2024-05-01T00:00"),
+    deadline: 60s,
+    attempt: 1ms,
+    tries: 5,
+    show: none,
+  }
+
+  expect parse(required_lines.join("\n")) == expected
+  expect parse("show 1000\n" + required_lines.reversed().join("\n\n") + "\n")
+    == Query { ..expected, show: 1000 }
+}
+
+test "the first missing line is named, in the spec's order" {
+  present = each(0..6)
+  key = required_lines[present].cut(' ').0
+  expect parse(required_lines[..present].join("\n")) fails MissingLine { key: missing }
+    and missing == key
+}
+
+test "a repeated line is malformed" {
+  repeated = required_lines[each(0..6)]
+  expect parse("{required_lines.join("\n")}\n{repeated}") fails MalformedLine { number: 7 }
+  expect parse("show 1\nshow 1") fails MalformedLine { number: 2 }
+}
+
+test "the first ill-formed line is reported ahead of any that's missing" {
+  line = each(
+    "color red",
+    "Depots a",
+    "depots",
+    "depots ",
+    "depots a ",
+    " depots a",
+    "depots a  b",
+    "depots a b a",
+    "depots A",
+    "words",
+    "words a_b",
+    "words hat\r",
+    "since 2024-05-01T00:00 x",
+    "deadline 0",
+    "deadline 60001",
+    "deadline 1 2",
+    "attempt 0",
+    "attempt 60001",
+    "tries 0",
+    "tries 6",
+    "tries 01",
+    "show 0",
+    "show 1001",
+    " ",
+  )
+  expect parse("\n{line}\nnonsense") fails MalformedLine { number: 2 }
+}
+
+test "a claim has at most 64 depots and 32 words" {
+  rest = required_lines[2..].join("\n")
+  largest = parse("{numbered("depots", 64)}\n{numbered("words", 32)}\n{rest}")
+  expect largest.depots.size == 64 and largest.words.size == 32
+
+  expect parse(numbered("depots", 65)) fails MalformedLine { number: 1 }
+  expect parse("words" + " hat".repeat(33)) fails MalformedLine { number: 1 }
+}
