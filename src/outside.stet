@@ -1,0 +1,13 @@
+// All that the gather knows of the world. The scenario's player provides it, and a real device
+// could.
+
+// The records that a depot returned, unchecked. It's frozen so that passing a large one on doesn't
+// hold up other calls.
+pub type Answer = Frozen<List<List<u8>>>
+
+// Both operations block. Their give-up signal is the calling task's time limit or cancellation,
+// which ends them at once with `:timed_out` or `:canceled`.
+pub port Outside {
+  search(depot: Str) within forever -> answered(Answer) | failed
+  wait_for_cancel() within forever -> operator_cancelled
+}
