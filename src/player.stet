@@ -1,0 +1,37 @@
+// Plays the outside from a scenario. No other part sees a delay or an outcome ahead of time.
+import ./outside { Outside }
+import ./scenario { Scenario }
+
+// The calls share the scenario through this, since each one uses up a reply and then waits.
+pub shared port Script = Scenario { next_reply, cancel_delay }
+
+pub type Player {}
+
+pub Player is Outside {
+  fn search(self, depot: Str) -> Outside.search {
+    match Script.next_reply(depot) {
+      :answer(delay, answer) => if waits_out(delay) { :answered(answer) } else { :canceled }
+      :failure(delay) => if waits_out(delay) { :failed } else { :canceled }
+      :silent => {
+        wait_until_given_up()
+        :canceled
+      }
+    }
+  }
+
+  fn wait_for_cancel(self) -> Outside.wait_for_cancel {
+    if Script.cancel_delay() is some(delay) {
+      if waits_out(delay) { :operator_cancelled } else { :canceled }
+    } else {
+      wait_until_given_up()
+      :canceled
+    }
+  }
+}
+
+// Returns false if the caller gave up first. `tasks.sleep` won't do, as it may add a millisecond.
+fn waits_out(delay: Duration) -> Bool { Timer.sleep(delay) is :woke }
+
+fn wait_until_given_up() {
+  while waits_out(forever) {}
+}
