@@ -5,7 +5,7 @@ import ./scenario { Scenario }
 // The calls share the scenario through this, since each one uses up a reply and then waits.
 pub shared port Script = Scenario { next_reply, cancel_delay }
 
-pub type Player {}
+pub data Player {}
 
 pub Player is Outside {
   fn search(self, depot: Str) -> Outside.search {

@@ -1,0 +1,56 @@
+import sim
+import ./player { Player, Script }
+import ./scenario
+
+// Gathers from depots a and b, and returns each one's outcome and calls, and then the time taken.
+fn run(limits: Str, script: Str) -> Text {
+  sim.set_max_delay(0ms)
+  asked = query.parse("depots a b\nwords hat\nsince 2024-05-01T00:00\n{limits.replace(", ", "\n")}")
+  with Script = scenario.parse(script.replace(", ", "\n")), Outside = Player {} {
+    started = Clock.monotonic()
+    earlier_calls = Outside.search.calls.size
+    searches = gather(asked)
+    expect Outside.search.calls.size - earlier_calls == searches.sum(search => search.calls)
+    "{searches.map(search => describe(search)).join(", ")} in {(Clock.monotonic() - started).ms()}"
+  }
+}
+
+fn describe(search: Search) -> Text {
+  match search.outcome {
+    :answered(_) => "answered {search.calls}"
+    else => "{search.outcome} {search.calls}".trim_prefix(":")
+  }
+}
+
+const two_tries = "deadline 1500, attempt 500, tries 2"
+
+test "the depots are called together, and the gather ends with the last" {
+  expect run(two_tries, "reply a 300 answer, reply b 200 answer") == "answered 1, answered 1 in 300"
+}
+
+test "a failure or a timeout is retried at once" {
+  expect run(two_tries, "reply a 100 fail, reply a 5 answer, reply b 900 answer, reply b 7 answer")
+    == "answered 2, answered 2 in 507"
+}
+
+test "the last call decides between failed and timeout" {
+  expect run(two_tries, "reply a silent, reply a 1 fail, reply b 1 fail, reply b silent")
+    == "failed 2, timeout 2 in 501"
+}
+
+test "a silent depot delays no other, and is abandoned (P6)" {
+  expect run(two_tries, "reply b 1 fail, reply b 1 answer") == "timeout 2, answered 2 in 1000"
+}
+
+test "only the deadline applies if an attempt's limit is at or after it" {
+  expect run("deadline 600, attempt 600, tries 3", "") == "deadline 1, deadline 1 in 600"
+  expect run("deadline 600, attempt 599, tries 1", "") == "timeout 1, timeout 1 in 599"
+  expect run("deadline 600, attempt 300, tries 2", "reply b 299 fail")
+    == "deadline 2, timeout 2 in 600"
+}
+
+test "a reply counts just before a limit, and is discarded just after it" {
+  script = "reply a 499 answer, reply b 501 answer"
+  expect run("deadline 900, attempt 500, tries 1", script) == "answered 1, timeout 1 in 500"
+  expect run("deadline 500, attempt 900, tries 1", script) == "answered 1, deadline 1 in 500"
+}
