@@ -12,11 +12,40 @@ import ./status { Ending, may_retry }
 pub type Outcome = answered(Answer) | garbled | failed | timeout | deadline | cancelled
 pub data Search { depot: Text, calls: Int, outcome: Outcome }
 
+// Counts the depots whose first call hasn't started. A cancellation waits for those (R1).
+shared port FirstCalls = Countdown { count_one, is_over }
+
+type Countdown { left: Size }
+
+const countdown_changed = tasks.Notify.new()
+
+fn Countdown.count_one(edit self) {
+  @left -= 1
+  countdown_changed.wake_all()
+}
+
+fn Countdown.is_over(self) -> Bool { @left == 0 }
+
 // Returns a search for each depot, in the claim's order.
 pub fn gather(query: Query) -> List<Search> uses Outside, Clock.monotonic, tasks {
   started = Clock.monotonic()
   deadline = started + query.deadline
-  tasks.map(query.depots, depot => search_depot(depot, query, started, deadline))
+  with FirstCalls = Countdown { left: query.depots.size } {
+    tasks.cancel_when(
+      () => tasks.map(query.depots, depot => search_depot(depot, query, started, deadline)),
+      () => wait_for_cancellation(deadline),
+    )
+  }
+}
+
+// Returns when the operator cancels, or else when the searches have ended. A cancellation at or
+// after the deadline is ignored, so that the deadline wins a tie.
+fn wait_for_cancellation(deadline: MonotonicTime) {
+  if Outside.wait_for_cancel() is :operator_cancelled and Clock.monotonic() < deadline {
+    _ = countdown_changed.wait_until(forever, () => FirstCalls.is_over())
+  } else {
+    while tasks.sleep(forever) is :woke {}
+  }
 }
 
 fn search_depot(
@@ -29,6 +58,7 @@ fn search_depot(
   claim 1 <= result.calls <= query.tries
   claim result.calls == Outside.search.calls.size
 
+  FirstCalls.count_one()  // No other task runs between this and the first call.
   var calls = 0, call_started = started
   loop {
     calls += 1
@@ -37,6 +67,8 @@ fn search_depot(
       return Search { depot, calls, outcome }
     }
 
+    // The gather may have ended while this task was waiting for its turn to run.
+    if tasks.is_canceled() { return Search { depot, calls, outcome: :cancelled } }
     call_started = Clock.monotonic()
     if call_started >= deadline { return Search { depot, calls, outcome: :deadline } }
   }

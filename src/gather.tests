@@ -8,9 +8,11 @@ fn run(limits: Str, script: Str) -> Text {
   asked = query.parse("depots a b\nwords hat\nsince 2024-05-01T00:00\n{limits.replace(", ", "\n")}")
   with Script = scenario.parse(script.replace(", ", "\n")), Outside = Player {} {
     started = Clock.monotonic()
-    earlier_calls = Outside.search.calls.size
+    earlier_calls = Script.next_reply.calls.size
     searches = gather(asked)
-    expect Outside.search.calls.size - earlier_calls == searches.sum(search => search.calls)
+
+    // Every call that's reported has really reached the depot.
+    expect Script.next_reply.calls.size - earlier_calls == searches.sum(search => search.calls)
     "{searches.map(search => describe(search)).join(", ")} in {(Clock.monotonic() - started).ms()}"
   }
 }
@@ -53,4 +55,32 @@ test "a reply counts just before a limit, and is discarded just after it" {
   script = "reply a 499 answer, reply b 501 answer"
   expect run("deadline 900, attempt 500, tries 1", script) == "answered 1, timeout 1 in 500"
   expect run("deadline 500, attempt 900, tries 1", script) == "answered 1, deadline 1 in 500"
+}
+
+test "a cancellation ends the unfinished depots, and the finished keep their results" {
+  expect run(two_tries, "cancel 400, reply a 0 answer, reply b 401 answer")
+    == "answered 1, cancelled 1 in 400"
+  expect run(two_tries, "cancel 700, reply a 0 fail, reply a 0 fail")
+    == "failed 2, cancelled 2 in 700"
+}
+
+test "every first call starts, even if the operator cancels at once" {
+  expect run(two_tries, "cancel 0") == "cancelled 1, cancelled 1 in 0"
+}
+
+test "the earlier of cancellation and deadline applies, and the deadline wins a tie" {
+  limits = "deadline 600, attempt 900, tries 1"
+  expect run(limits, "cancel 599") == "cancelled 1, cancelled 1 in 599"
+  expect run(limits, "cancel 600") == "deadline 1, deadline 1 in 600"
+  expect run(limits, "cancel 601") == "deadline 1, deadline 1 in 600"
+}
+
+test "a cancellation after all have finished has no effect, and isn't waited for" {
+  expect run(two_tries, "cancel 400, reply a 1 answer, reply b 2 answer")
+    == "answered 1, answered 1 in 2"
+}
+
+test "a broken cancel button doesn't end the gather" {
+  Outside.wait_for_cancel.answer_next(:malformed)
+  expect run(two_tries, "reply a 1 answer, reply b 2 answer") == "answered 1, answered 1 in 2"
 }

@@ -30,7 +30,12 @@ pub Player is Outside {
 }
 
 // Returns false if the caller gave up first. `tasks.sleep` won't do, as it may add a millisecond.
-fn waits_out(delay: Duration) -> Bool { Timer.sleep(delay) is :woke }
+fn waits_out(delay: Duration) -> Bool {
+  match Timer.sleep(delay) {
+    :woke => true
+    :timed_out | :canceled | :malformed => false
+  }
+}
 
 fn wait_until_given_up() {
   while waits_out(forever) {}
