@@ -1,0 +1,45 @@
+fn asking(extra: Str) -> Query {
+  query.parse(
+    "depots a\nwords red hat\nsince 2024-05-01T00:00\ndeadline 1\nattempt 1\ntries 5\n{extra}"
+  )
+}
+
+fn answered(depot: Str, items: [Str]) -> Search {
+  Search { depot, calls: 1, outcome: :answered(Frozen.of(items.map(item => copy item.bytes))) }
+}
+
+test "the counts are taken before `show` is applied" {
+  searches = [
+    answered("b", ["X 2024-05-02T10:00 HAT blue", "Y 2024-05-02T10:00 glove"]),
+    answered("a", ["X 2024-05-02T10:00 hat", "Z 2024-05-03T10:00 Hat red"]),
+  ]
+  expect report(asking("show 2"), searches).text == """
+    result complete 2/2 matches 3 shown 2
+    depot b complete tries 1 matches 1
+    depot a complete tries 1 matches 2
+    match 1 score 2 2024-05-03T10:00 Z a Hat red
+    match 2 score 1 2024-05-02T10:00 X a hat
+
+    """
+}
+
+test "every depot whose answer is missing is named, and contributes nothing" {
+  searches = [
+    answered("a", ["X 2024-05-02T10:00 hat", "broken"]),
+    Search { depot: "b", calls: 1, outcome: :garbled },
+    Search { depot: "c", calls: 2, outcome: :failed },
+    Search { depot: "d", calls: 3, outcome: :timeout },
+    Search { depot: "e", calls: 4, outcome: :deadline },
+    Search { depot: "f", calls: 5, outcome: :cancelled },
+  ]
+  expect report(asking(""), searches).text == """
+    result none 0/6 matches 0 shown 0
+    depot a malformed tries 1 matches 0
+    depot b malformed tries 1 matches 0
+    depot c failed tries 2 matches 0
+    depot d timeout tries 3 matches 0
+    depot e deadline tries 4 matches 0
+    depot f cancelled tries 5 matches 0
+
+    """
+}
