@@ -1,0 +1,175 @@
+// These tests run the real main on a simulated machine.
+import server/scenarios { CommandResult, run_command, start_command }
+
+fn with_scenario(script: Str, scene: fn()) {
+  scenarios.run(main, autostart: false, files: [("s.txt", script)], scene)
+}
+
+fn expect_result(input: Str, script: Str, expected: CommandResult) {
+  with_scenario(script, () => { expect run_command("s.txt", input: input) == expected })
+}
+
+fn refused(message: Str) -> CommandResult { CommandResult { exit_code: 2, stderr: "{message}\n" } }
+
+test "matches rank by score, time and tag" with scenarios {
+  input = "depots north south\nwords black umbrella BLACK\nsince 2024-05-01T00:00\ndeadline 1500\nattempt 1000\ntries 1\n"
+  script = """
+    reply north 300 answer
+    item N-2 2024-05-02T10:00 Black umbrella
+    item N-1 2024-05-02T10:00 umbrella black
+    item N-3 2024-05-01T00:00 black glove
+    item N-4 2024-04-30T23:59 black umbrella
+    reply south 0 answer
+    item S-1 2024-05-01T08:00 black umbrella
+    """
+
+  output = """
+    result complete 2/2 matches 4 shown 4
+    depot north complete tries 1 matches 3
+    depot south complete tries 1 matches 1
+    match 1 score 2 2024-05-01T08:00 S-1 south black umbrella
+    match 2 score 2 2024-05-02T10:00 N-1 north umbrella black
+    match 3 score 2 2024-05-02T10:00 N-2 north Black umbrella
+    match 4 score 1 2024-05-01T00:00 N-3 north black glove
+    """
+
+  expect_result(input, script, CommandResult { stdout: "{output}\n" })
+}
+
+test "failures are retried, and a bad record spoils its depot" with scenarios {
+  input = "depots a b c d\nwords hat\nsince 2024-05-01T00:00\ndeadline 1500\nattempt 500\ntries 2\n"
+  script = """
+    reply a 100 fail
+    reply a 0 answer
+    item A-1 2024-05-02T10:00 red hat
+    reply b 0 fail
+    reply b 0 fail
+    reply c silent
+    reply d 0 answer
+    item D-1 2024-05-02T10:00 red hat
+    item broken
+    """
+
+  output = """
+    result partial 1/4 matches 1 shown 1
+    depot a complete tries 2 matches 1
+    depot b failed tries 2 matches 0
+    depot c timeout tries 2 matches 0
+    depot d malformed tries 1 matches 0
+    match 1 score 1 2024-05-02T10:00 A-1 a red hat
+    """
+
+  expect_result(input, script, CommandResult {
+    stdout: "{output}\n",
+    exit_code: 1,
+    stderr: "incomplete 1/4\n",
+  })
+}
+
+test "equal limits give deadline" with scenarios {
+  input = "depots a b\nwords hat\nsince 2024-05-01T00:00\ndeadline 600\nattempt 600\ntries 3\n"
+  script = """
+    reply a 100 answer
+    reply b silent
+    """
+
+  output = """
+    result partial 1/2 matches 0 shown 0
+    depot a complete tries 1 matches 0
+    depot b deadline tries 1 matches 0
+    """
+
+  expect_result(input, script, CommandResult {
+    stdout: "{output}\n",
+    exit_code: 1,
+    stderr: "incomplete 1/2\n",
+  })
+}
+
+test "a cancellation keeps what has finished" with scenarios {
+  input = "depots b a\nwords hat\nsince 2024-05-01T00:00\ndeadline 2000\nattempt 1500\ntries 1\n"
+  script = """
+    cancel 400
+    reply a 0 answer
+    item A-1 2024-05-02T10:00 hat
+    reply b 1000 answer
+    item B-1 2024-05-02T09:00 hat
+    """
+
+  output = """
+    result partial 1/2 matches 1 shown 1
+    depot b cancelled tries 1 matches 0
+    depot a complete tries 1 matches 1
+    match 1 score 1 2024-05-02T10:00 A-1 a hat
+    """
+
+  expect_result(input, script, CommandResult {
+    stdout: "{output}\n",
+    exit_code: 1,
+    stderr: "incomplete 1/2\n",
+  })
+}
+
+test "an empty scenario is silent" with scenarios {
+  input = "depots a\nwords hat\nsince 2024-05-01T00:00\ndeadline 300\nattempt 1000\ntries 2\n"
+  script = ""
+
+  output = """
+    result none 0/1 matches 0 shown 0
+    depot a deadline tries 1 matches 0
+    """
+
+  expect_result(input, script, CommandResult {
+    stdout: "{output}\n",
+    exit_code: 3,
+    stderr: "incomplete 0/1\n",
+  })
+}
+
+test "show cuts the list, and one tag may come from two depots" with scenarios {
+  input =
+    "show 2\ndepots b a\nwords hat\nsince 2024-02-29T10:00\ndeadline 1500\nattempt 1000\ntries 1\n"
+  script = """
+    reply a 0 answer
+    item X-1 2024-02-29T10:00 hat hat
+    reply b 300 answer
+    item X-1 2024-02-29T10:00 HAT
+    item X-0 2024-03-01T10:00 hat
+    """
+
+  output = """
+    result complete 2/2 matches 3 shown 2
+    depot b complete tries 1 matches 2
+    depot a complete tries 1 matches 1
+    match 1 score 1 2024-02-29T10:00 X-1 a hat hat
+    match 2 score 1 2024-02-29T10:00 X-1 b HAT
+    """
+
+  expect_result(input, script, CommandResult { stdout: "{output}\n" })
+}
+
+const valid_input =
+  "depots a\nwords hat\nsince 2024-05-01T00:00\ndeadline 300\nattempt 300\ntries 1\n"
+
+test "each refusal has its message, and the first that applies is given" with scenarios {
+  with_scenario("reply a 0 fail\nitem A-1 2024-05-02T10:00 hat\n", () => {
+    expect run_command("") == refused("usage: one scenario path")
+    expect run_command("s.txt s.txt", input: valid_input) == refused("usage: one scenario path")
+    expect run_command("s.txt", input: valid_input.replace("2024-05-01T00", "2023-02-29T10"))
+      == refused("malformed claim line 3")
+    expect run_command("s.txt", input: valid_input.replace("since 2024-05-01T00:00\n", ""))
+      == refused("missing since")
+    expect run_command("absent.txt") == refused("missing depots")
+    expect run_command("absent.txt", input: valid_input) == refused("unreadable scenario")
+    expect run_command(".", input: valid_input) == refused("unreadable scenario")
+    expect run_command("s.txt", input: valid_input) == refused("malformed scenario line 2")
+  })
+}
+
+test "output that's lost doesn't pass for a result" with scenarios {
+  with_scenario("reply a 100 answer", () => {
+    process = start_command("s.txt", piped_input: valid_input)
+    process.close_output()
+    expect process.wait_for_exit(1s) == 4 and process.stderr().starts_with("output lost")
+  })
+}
