@@ -1,5 +1,7 @@
 // These tests run the real main on a simulated machine.
+import sim
 import server/scenarios { CommandResult, run_command, start_command }
+import ./model
 
 fn with_scenario(script: Str, scene: fn()) {
   scenarios.run(main, autostart: false, files: [("s.txt", script)], scene)
@@ -171,5 +173,44 @@ test "output that's lost doesn't pass for a result" with scenarios {
     process = start_command("s.txt", piped_input: valid_input)
     process.close_output()
     expect process.wait_for_exit(1s) == 4 and process.stderr().starts_with("output lost")
+  })
+}
+
+test "the whole output agrees with the model" (story: model.Story) with scenarios {
+  with_scenario(story.scenario_text(), () => {
+    sim.set_max_delay(0ms)
+    started = Clock.monotonic()
+    expected = story.expected()
+    expect run_command("s.txt", input: story.claim_text()) == expected.result
+
+    // P6: the program ends when the gather does.
+    expect (Clock.monotonic() - started).ms() == expected.ends_at_ms
+  })
+}
+
+test "the order in which calls end doesn't change the output (P5)" with scenarios {
+  input = "depots c a b\nwords hat\nsince 2024-05-01T00:00\ndeadline 60000\nattempt 60000\ntries 2"
+  script = """
+    reply a {each(0, 100, 200)} answer
+    item X 2024-05-02T10:00 hat a
+    reply b {each(0, 100, 200)} fail
+    reply b 0 answer
+    item X 2024-05-02T10:00 hat b
+    reply c {each(0, 100, 200)} answer
+    item X 2024-05-02T10:00 hat c
+    """
+
+  output = """
+    result complete 3/3 matches 3 shown 2
+    depot c complete tries 1 matches 1
+    depot a complete tries 1 matches 1
+    depot b complete tries 2 matches 1
+    match 1 score 1 2024-05-02T10:00 X a hat a
+    match 2 score 1 2024-05-02T10:00 X b hat b
+    """
+
+  with_scenario(script, () => {
+    result = simulate(only: [], () => run_command("s.txt", input: "{input}\nshow 2"))
+    expect result == CommandResult { stdout: "{output}\n" }
   })
 }

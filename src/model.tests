@@ -1,0 +1,167 @@
+// A plain model of SPEC.md, which works out a gather by arithmetic and calls none of the program.
+//
+// The spec leaves open what happens when a reply ties with a limit or a cancellation, so those
+// never meet here. Limits are whole hundreds of milliseconds, each reply adds 10 more, and a
+// cancellation comes 70 past a hundred, or exactly at the deadline.
+import server/scenarios { CommandResult }
+
+table Word | text: Str {
+  hat      | "hat"
+  loud_hat | "HAT"
+  hats     | "hats"
+  red      | "Red"
+}
+
+table Time | text: Str {
+  early    | "1969-12-31T23:59"
+  middle   | "2024-02-29T10:00"
+  late     | "2024-03-01T00:00"
+}
+
+type Hundreds = Int where 0 <= it <= 3
+type Words = List<Word> where 1 <= it.size <= 3
+type Tag = Int where 0 <= it <= 11
+type Item { tag: Tag, time: Time, words: Words }
+type Items = List<Item> where it.size <= 4
+type Reply = answer(Hundreds, Items) | broken_answer(Hundreds) | failure(Hundreds) | silent
+type Replies = List<Reply> where it.size <= 5
+type Depots = List<Replies> where 1 <= it.size <= 3
+type Cancel = after(Hundreds) | at_deadline
+type Small = Int where 1 <= it <= 5
+
+pub type Story {
+  depots: Depots,
+  words: Words,
+  since: Time,
+  deadline: Small,
+  attempt: Hundreds,
+  tries: Small,
+  show: Small?,
+  cancel: Cancel?,
+}
+
+const names: [Str; 3] = ["north", "east", "south"]
+
+fn spelled(words: [Word]) -> Text { words.map(word => word.text).join(" ") }
+fn delay_ms(delay: Hundreds) -> Int { delay * 100 + 10 }
+fn Story.deadline_ms(self) -> Int { @deadline * 200 }
+fn Story.attempt_ms(self) -> Int { (@attempt + 1) * 100 }
+
+fn Story.cancel_ms(self) -> Int? {
+  match try @cancel {
+    :after(hundreds) => hundreds * 100 + 70
+    :at_deadline => @deadline_ms()
+  }
+}
+
+pub fn Story.claim_text(self) -> Text {
+  var text = "depots {names[..@depots.size].join(" ")}\nwords {spelled(@words)}\n"
+  text.add("since {@since.text}\ndeadline {@deadline_ms()}\nattempt {@attempt_ms()}\n")
+  text.add("tries {@tries}\n")
+  if @show is some(cap) { text.add("show {cap}\n") }
+  text
+}
+
+pub fn Story.scenario_text(self) -> Text {
+  var text = ""
+  for at, replies in @depots {
+    for reply in replies { text.add("reply {names[at]} {reply_text(reply)}\n") }
+  }
+
+  if @cancel_ms() is some(ms) { text.add("cancel {ms}\n") }
+  text
+}
+
+fn reply_text(reply: Reply) -> Text {
+  match reply {
+    :answer(delay, items) => {
+      lines = items.map(item => "item T{item.tag} {item.time.text} {spelled(item.words)}\n")
+      "{delay_ms(delay)} answer\n{lines.join("")}"
+    }
+    :broken_answer(delay) => "{delay_ms(delay)} answer\nitem T 2024-03-01T00:00 hat\nitem "
+    :failure(delay) => "{delay_ms(delay)} fail"
+    :silent => "silent"
+  }
+}
+
+type Finish { status: Text, calls: Int, at_ms: Int, items: List<Item> = [] }
+
+// How one call ends if the gather goes on, with `at_ms` counted from the call's start.
+fn Story.play(self, reply: Reply, calls: Int) -> Finish {
+  timeout = Finish { status: "timeout", calls, at_ms: @attempt_ms() }
+  finish = match reply {
+    :answer(delay, items) if Set.of(items.map(item => item.tag)).size == items.size => Finish {
+      status: "complete",
+      calls,
+      at_ms: delay_ms(delay),
+      items,
+    }
+    :answer(delay, _) | :broken_answer(delay) => Finish {
+      status: "malformed",
+      calls,
+      at_ms: delay_ms(delay),
+    }
+    :failure(delay) => Finish { status: "failed", calls, at_ms: delay_ms(delay) }
+    :silent => timeout
+  }
+
+  if finish.at_ms > @attempt_ms() { timeout } else { finish }
+}
+
+fn Story.finish(self, replies: [Reply]) -> Finish {
+  var stop = "deadline", stop_ms = @deadline_ms(), now = 0, calls = 0
+  if @cancel_ms() is some(ms) and ms < stop_ms {
+    stop = "cancelled"
+    stop_ms = ms
+  }
+
+  loop {
+    calls += 1
+    finish = @play(replies.get(calls - 1) else :silent, calls)
+    now += finish.at_ms
+    if now >= stop_ms { return Finish { status: stop, calls, at_ms: stop_ms } }
+    if finish.status == "complete" or finish.status == "malformed" or calls == @tries {
+      return Finish { ..finish, at_ms: now }
+    }
+  }
+}
+
+fn lowered(words: [Word]) -> Set<Text> { Set.of(words.map(word => word.text.lower_ascii())) }
+
+pub data Expected { result: CommandResult, ends_at_ms: Int }
+
+pub fn Story.expected(self) -> Expected {
+  var lines = "", found = List<(Int, Text, Text, Text, Text)>(), complete = 0, ends_at_ms = 0
+  for at, replies in @depots {
+    finish = @finish(replies)
+    earlier = found.size
+    for item in finish.items {
+      score = lowered(@words).intersection(lowered(item.words)).size
+      if score >= 1 and item.time.text >= @since.text {
+        found.push((-score, item.time.text, "T{item.tag}", names[at], spelled(item.words)))
+      }
+    }
+
+    lines.add(
+      "depot {names[at]} {finish.status} tries {finish.calls} matches {found.size - earlier}\n"
+    )
+    if finish.status == "complete" { complete += 1 }
+    ends_at_ms = max(ends_at_ms, finish.at_ms)
+  }
+
+  shown = min(found.size, @show else found.size)
+  for at, (negated, time, tag, depot, words) in found.sorted()[..shown] {
+    lines.add("match {at + 1} score {-negated} {time} {tag} {depot} {words}\n")
+  }
+
+  ratio = "{complete}/{@depots.size}"
+  (state, exit_code) = match complete {
+    0 => ("none", 3)
+    _ if complete < @depots.size => ("partial", 1)
+    else => ("complete", 0)
+  }
+
+  stdout = "result {state} {ratio} matches {found.size} shown {shown}\n{lines}"
+  stderr = if exit_code == 0 { "" } else { "incomplete {ratio}\n" }
+  Expected { result: CommandResult { exit_code, stdout, stderr }, ends_at_ms }
+}
