@@ -41,7 +41,7 @@ pub fn gather(query: Query) -> List<Search> uses Outside, Clock.monotonic, tasks
 // Returns when the operator cancels, or else when the searches have ended. A cancellation at or
 // after the deadline is ignored, so that the deadline wins a tie.
 fn wait_for_cancellation(deadline: MonotonicTime) {
-  if Outside.wait_for_cancel() is :operator_cancelled and Clock.monotonic() < deadline {
+  if Outside.wait_for_cancel() is :cancelled_at(moment) and moment < deadline {
     _ = countdown_changed.wait_until(forever, () => FirstCalls.is_over())
   } else {
     while tasks.sleep(forever) is :woke {}

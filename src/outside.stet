@@ -9,5 +9,7 @@ pub type Answer = Frozen<List<List<u8>>>
 // which ends them at once with `:timed_out` or `:canceled`.
 pub port Outside {
   search(depot: Str) within forever -> answered(Answer) | failed
-  wait_for_cancel() within forever -> operator_cancelled
+
+  // Says when the operator cancelled, since on a busy machine the caller may hear of it late.
+  wait_for_cancel() within forever -> cancelled_at(MonotonicTime)
 }

@@ -21,7 +21,8 @@ pub Player is Outside {
 
   fn wait_for_cancel(self) -> Outside.wait_for_cancel {
     if Script.cancel_delay() is some(delay) {
-      if waits_out(delay) { :operator_cancelled } else { :canceled }
+      due = Clock.monotonic() + delay
+      if waits_out(delay) { :cancelled_at(due) } else { :canceled }
     } else {
       wait_until_given_up()
       :canceled

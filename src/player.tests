@@ -11,7 +11,8 @@ test "each call plays the depot's next reply, after its delay" {
     expect Outside.search("a") is :failed and elapsed_ms(started) == 100
     expect Outside.search("a") is :answered(items) and items.size == 1 and items[0] == "x"
     expect elapsed_ms(started) == 120
-    expect Outside.wait_for_cancel() is :operator_cancelled and elapsed_ms(started) == 420
+    expect Outside.wait_for_cancel() is :cancelled_at(moment) and moment - started == 420ms
+    expect elapsed_ms(started) == 420
   }
 }
 

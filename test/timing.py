@@ -1,0 +1,68 @@
+#!/usr/bin/env python3
+"""Runs the built program, $PROGRAM, on the real clock."""
+import os
+import signal
+import subprocess
+import time
+from pathlib import Path
+
+
+def start(depots, limits, scenario):
+    Path("scenario").write_text(scenario)
+    Path("claim").write_text(f"depots {depots}\nwords hat\nsince 2024-05-01T00:00\n{limits}")
+    with open("claim") as claim:
+        return subprocess.Popen(
+            [os.environ["PROGRAM"], "scenario"],
+            stdin=claim, stdout=subprocess.PIPE, stderr=subprocess.PIPE, text=True,
+        )
+
+
+def expect(process, exit_code, stdout, stderr):
+    try:
+        output = process.communicate(timeout=20)
+    finally:
+        process.kill()
+    assert (process.returncode, *output) == (exit_code, stdout, stderr), output
+
+
+def silent_depots_hold_up_nothing():
+    """P6: 63 silent depots don't delay the last one's retries, or the exit."""
+    silent = [f"d{n}" for n in range(63)]
+    scenario = "cancel 1000\n" + "reply last 10 fail\n" * 4 + "reply last 10 answer\n"
+    process = start(" ".join(silent) + " last", "deadline 60000\nattempt 60000\ntries 5", scenario)
+    lines = "".join(f"depot {name} cancelled tries 1 matches 0\n" for name in silent)
+    expect(
+        process, 1,
+        f"result partial 1/64 matches 0 shown 0\n{lines}depot last complete tries 5 matches 0\n",
+        "incomplete 1/64\n",
+    )
+
+
+def the_deadline_wins_ties():
+    for _ in range(20):
+        expect(
+            start("a", "deadline 30\nattempt 30\ntries 2", "cancel 30\nreply a 30 answer"), 3,
+            "result none 0/1 matches 0 shown 0\ndepot a deadline tries 1 matches 0\n",
+            "incomplete 0/1\n",
+        )
+
+
+def a_stall_changes_no_result():
+    """The program is paused until its deadline has passed, as on an overloaded machine."""
+    scenario = "reply a 600 answer\ncancel 800\nreply b 1000 answer"
+    process = start("a b", "deadline 1200\nattempt 1200\ntries 1", scenario)
+    time.sleep(0.5)
+    process.send_signal(signal.SIGSTOP)
+    time.sleep(1)
+    process.send_signal(signal.SIGCONT)
+    expect(
+        process, 1,
+        "result partial 1/2 matches 0 shown 0\n"
+        "depot a complete tries 1 matches 0\ndepot b cancelled tries 1 matches 0\n",
+        "incomplete 1/2\n",
+    )
+
+
+silent_depots_hold_up_nothing()
+the_deadline_wins_ties()
+a_stall_changes_no_result()
