@@ -1,11 +1,12 @@
 # Notes
 
 ## Open questions about the spec
-- **What wins when a call ends exactly at a limit?** R6 abandons a call that *exceeds* `attempt`, but
-  the examples abandon calls *at* it. Here the limit wins: a reply of 500 ms is too late for
-  `attempt 500`, and for `deadline 500`.
+- **Is a reply of exactly `attempt` or `deadline` milliseconds in time?** R6 abandons a call that
+  *exceeds* `attempt`, but the examples abandon calls *at* it. On the real clock such a reply takes a
+  little longer than its limit, so it's too late. The tests' simulated clock lets it in.
 - **What wins when the operator cancels just as a call ends?** R8 only settles the tie with the
-  deadline. Here it's whichever the gather hears of first, so either may.
+  deadline. Here it's whichever the gather hears of first, which in practice is the cancellation. Even
+  with `cancel 0`, every depot's first call starts.
 
 ## Rules that must always hold
 1. A partial result never passes for a complete one. Every depot whose answer is missing is named,
@@ -16,5 +17,16 @@
    listed twice.
 4. Nothing from a register that gave a bad record is shown.
 5. A depot is called again only after a failure or a timeout, and never more than `tries` times.
-6. A silent depot holds up no other, and I never wait past the deadline or my own cancellation.
+6. A silent depot holds up no other, and no depot is waited for past the deadline or my cancellation.
 7. The same answers give the same output, whatever order they came in.
+
+## Other rules
+- A retry's `attempt` counts from when that call really starts. No retry starts once the gather has ended.
+- Records are checked and ranked after the gather, so an answer that arrived in time counts however long
+  it takes to read. With very large answers, the output can come after the deadline.
+- `item` with no space after it is a malformed scenario line. `item ` is an empty record, which makes
+  its depot `malformed`.
+- A CR or a byte outside ASCII makes its line malformed, or its depot if it's in an item's text.
+- The one argument is always a path, even `-` or `--help`.
+- If standard input can't be read, it prints `unreadable claim` and exits with 2.
+- If the output can't be written, it prints `output lost: …` and exits with 4.
