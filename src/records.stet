@@ -4,7 +4,37 @@ import ./syntax
 // The texts are borrowed from the answer.
 pub data Record { tag: Str, time: Moment, words: List<Str> }
 
+// R2: a record is `TAG TIME WORD...`, with at least one word.
+pub spec fn is_record(line: [u8]) -> Bool {
+  fields = line.parts(' ')
+  fields.size >= 3
+    and syntax.is_tag(fields[0])
+    and syntax.parse_time(fields[1]) is not none
+    and every at in 2..fields.size { syntax.is_word(fields[at]) }
+}
+
+// The record has the line's own tag, time and words, in their order.
+pub spec fn is_read_from(record: Record, line: [u8]) -> Bool {
+  fields = line.parts(' ')
+  fields.size == record.words.size + 2
+    and record.tag.bytes == fields[0]
+    and syntax.parse_time(fields[1]) == record.time
+    and every at, word in record.words { word.bytes == fields[at + 2] }
+}
+
+pub spec fn tag_of(line: [u8]) -> [u8] { line.parts(' ')[0] }
+
+// R2: no record is malformed, and no tag repeats.
+pub spec fn is_valid_answer(lines: [List<u8>]) -> Bool {
+  every at, line in lines {
+    is_record(line) and every earlier in 0..at { tag_of(lines[earlier]) != tag_of(line) }
+  }
+}
+
 pub fn parse(line: [u8]) -> Record? {
+  claim (result is not none) == is_record(line)
+  claim if result is some(record) { is_read_from(record, line) }
+
   fields = syntax.fields(line)
   if fields.size < 3 { return none }
 
@@ -15,6 +45,11 @@ pub fn parse(line: [u8]) -> Record? {
 
 // Returns none if any record is malformed or a tag repeats, since the rest can't be trusted then.
 pub fn parse_answer(lines: [List<u8>]) -> List<Record>? {
+  claim (result is not none) == is_valid_answer(lines)
+  claim if result is some(all) {
+    all.size == lines.size and every at, record in all { is_read_from(record, lines[at]) }
+  }
+
   var records = List<Record>(), tags = Set<Text>()
   for line in lines {
     record = try parse(line)

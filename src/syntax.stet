@@ -21,6 +21,20 @@ pub fn each_line(input: [u8], accept: fn([u8]) -> Bool) {
 // A stray space makes an empty field, which no parser below accepts.
 pub fn fields(line: [u8]) -> List<[u8]> { line.split(' ').list() }
 
+spec fn has_only_word_characters(field: [u8]) -> Bool {
+  every c in field {
+    'a' <= c <= 'z' or 'A' <= c <= 'Z' or '0' <= c <= '9' or c == '-'
+  }
+}
+
+pub spec fn is_tag(field: [u8]) -> Bool {
+  1 <= field.size <= 32 and has_only_word_characters(field)
+}
+
+pub spec fn is_word(field: [u8]) -> Bool {
+  1 <= field.size <= 40 and has_only_word_characters(field)
+}
+
 fn parse_token(field: [u8], characters: AsciiSet, max_size: Int) -> Str? {
   if 1 <= field.size <= max_size and field.all(c => characters.has(c)) {
     field.utf8()
@@ -30,8 +44,20 @@ fn parse_token(field: [u8], characters: AsciiSet, max_size: Int) -> Str? {
 }
 
 pub fn parse_name(field: [u8]) -> Str? { parse_token(field, name_characters, max_name_size) }
-pub fn parse_tag(field: [u8]) -> Str? { parse_token(field, word_characters, max_tag_size) }
-pub fn parse_word(field: [u8]) -> Str? { parse_token(field, word_characters, max_word_size) }
+
+pub fn parse_tag(field: [u8]) -> Str? {
+  claim (result is not none) == is_tag(field)
+  claim if result is some(tag) { tag.bytes == field }
+
+  parse_token(field, word_characters, max_tag_size)
+}
+
+pub fn parse_word(field: [u8]) -> Str? {
+  claim (result is not none) == is_word(field)
+  claim if result is some(word) { word.bytes == field }
+
+  parse_token(field, word_characters, max_word_size)
+}
 
 pub fn parse_integer(field: [u8]) -> Int? {
   if field.size > 1 and field[0] == '0' { return none }

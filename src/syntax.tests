@@ -69,3 +69,50 @@ test "times compare as their texts do" (a: (time.Date, u8, u8), b: (time.Date, u
   if texts.any(text => text.starts_with("0000")) { return }
   expect ((try parse_time(texts[0])) < (try parse_time(texts[1]))) == (texts[0] < texts[1])
 }
+
+// The claims about records take `parse_time` on trust, so it's compared with the spec's own words.
+fn is_time(field: [u8]) -> Bool {
+  shape = "0000-00-00T00:00"
+  if field.size != shape.size { return false }
+  for at, c in field {
+    if not (if shape[at] == '0' { c.is_digit() } else { c == shape[at] }) { return false }
+  }
+
+  [year, month, day, hour, minute] = [(0, 4), (5, 7), (8, 10), (11, 13), (14, 16)].filter_map(
+    ((from, to)) => field[from..to].to_int()
+  ) else return false
+  is_leap = year % 4 == 0 and (year % 100 != 0 or year % 400 == 0)
+  days = [31, if is_leap { 29 } else { 28 }, 31, 30, 31, 30, 31, 31, 30, 31, 30, 31]
+  year >= 1 and 1 <= month <= 12 and 1 <= day <= days[month - 1] and hour <= 23 and minute <= 59
+}
+
+fn expect_read_as_specified(field: [u8]) {
+  expect (parse_time(field) is not none) == is_time(field)
+  if parse_time(field) is some(moment) { expect format_time(moment).bytes == field }
+}
+
+test "exactly the real days and minutes are read, and each is printed as it was written" {
+  for year in ["0000", "0001", "0004", "0100", "0400", "1900", "1969", "2000", "2024", "9999"] {
+    for month in 0..=13 {
+      for day in 0..=32 {
+        expect_read_as_specified("{year}-{month.zero_pad(2)}-{day.zero_pad(2)}T23:59")
+      }
+    }
+  }
+
+  for hour in 0..=99 {
+    for minute in 0..=99 {
+      expect_read_as_specified("1969-12-31T{hour.zero_pad(2)}:{minute.zero_pad(2)}")
+    }
+  }
+}
+
+test "a time with any one byte changed is read only if it's still a time" {
+  for at in 0..16 {
+    for byte in 0..=255 {
+      var field = copy "2024-02-29T10:30".bytes
+      field[at] = u8(byte)
+      expect_read_as_specified(field)
+    }
+  }
+}
