@@ -4,7 +4,7 @@ import ./gather { Outcome, Search }
 import ./matching
 import ./query { Query }
 import ./ranking { Match }
-import ./records
+import ./records { Record }
 import ./status { Status, Summary }
 import ./syntax
 
@@ -35,7 +35,43 @@ pub fn report(query: Query, searches: [Search]) -> Report {
   Report { summary, text }
 }
 
+// R2, R6 to R8: the status that a search's outcome earns.
+spec fn status_for(outcome: Outcome) -> Status {
+  match outcome {
+    :answered(answer) => if records.is_valid_answer(answer.value) { :complete } else { :malformed }
+    :garbled => :malformed
+    :failed => :failed
+    :timeout => :timeout
+    :deadline => :deadline
+    :cancelled => :cancelled
+  }
+}
+
+// There's one match for each record that scores, with that record's own score and fields.
+spec fn are_matches_of(matches: [Match], query: Query, depot: Str, valid: [Record]) -> Bool {
+  scoring = valid.filter(record => matching.score(query.words, query.since, record) is not none)
+  matches.size == scoring.size
+    and every at, record in scoring { is_match_of(matches[at], query, depot, record) }
+}
+
+spec fn is_match_of(entry: Match, query: Query, depot: Str, record: Record) -> Bool {
+  matching.score(query.words, query.since, record) == entry.score
+    and entry.time == record.time
+    and entry.tag == record.tag
+    and entry.depot == depot
+    and entry.words == record.words.join(" ")
+}
+
 fn examine(query: Query, depot: Str, outcome: Outcome) -> Findings {
+  claim result.status == status_for(outcome)
+
+  // R4: a complete depot's matches are exactly its records that score.
+  claim if result.status == :complete {
+    outcome is :answered(answer)
+      and records.parse_answer(answer.value) is some(valid)
+      and are_matches_of(result.matches, query, depot, valid)
+  }
+
   // R10: only a complete depot contributes matches.
   claim result.status == :complete or result.matches.is_empty()
 
