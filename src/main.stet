@@ -40,7 +40,7 @@ fn run() -> u8 {
   searches = with Script = read_scenario("{path}"), Outside = Player {} { gather.gather(asked) }
 
   found = report.report(asked, searches)
-  io.write_stdout(found.text) catch e { return io.report(output_lost_code, "output lost: {e}") }
+  io.write_stdout(found.text()) catch e { return io.report(output_lost_code, "output lost: {e}") }
 
   summary = found.summary
   if summary.state != :complete {

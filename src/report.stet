@@ -8,31 +8,70 @@ import ./records { Record }
 import ./status { Status, Summary }
 import ./syntax
 
-pub data Report { summary: Summary, text: Text }
+// `total` counts all the matches, and `shown` has those that are left after `show`.
+pub data Report { summary: Summary, depots: List<DepotLine>, total: Size, shown: List<Match> }
+pub data DepotLine { depot: Text, status: Status, calls: Int, matches: Size }
 
 data Findings { status: Status, matches: List<Match> = [] }
+
+pub spec fn has_valid_answer(search: Search) -> Bool {
+  search.outcome is :answered(answer) and records.is_valid_answer(answer.value)
+}
 
 pub fn report(query: Query, searches: [Search]) -> Report {
   require not searches.is_empty()
 
-  var statuses = List<Status>(), matches = List<Match>(), depot_lines = ""
-  for search in searches {
+  // Each search has one line, in order, with its own depot, status, calls and matches.
+  claim result.depots.size == searches.size
+  claim every at, search in searches {
+    line = result.depots[at]
+    line.depot == search.depot
+      and line.status == status_for(search.outcome)
+      and line.calls == search.calls
+      and line.matches == examine(query, search.depot, search.outcome).matches.size
+  }
+
+  // M is the sum of the Ks, and C, D and the state are those of the depots' lines.
+  claim result.total == result.depots.sum(line => line.matches)
+  claim result.summary == status.summarize(result.depots.map(line => line.status))
+
+  // What's shown is the ranking of all the depots' matches, cut off at `show`.
+  claim result.shown == ranking.rank(
+    searches.flat_map(search => examine(query, search.depot, search.outcome).matches),
+    query.show,
+  )
+
+  // The result is complete exactly if every depot gave a valid answer, and none if no depot did.
+  claim (result.summary.state == :complete) == every search in searches { has_valid_answer(search) }
+  claim (result.summary.state == :nothing)
+    == every search in searches { not has_valid_answer(search) }
+
+  // Nothing is shown from a depot that gave a bad record, or no answer.
+  claim every entry in result.shown {
+    any search in searches { search.depot == entry.depot and has_valid_answer(search) }
+  }
+
+  var depots = List<DepotLine>(), matches = List<Match>()
+  for done, search in searches {
+    invariant depots.size == done
+    invariant matches.size == depots.sum(line => line.matches)
+    invariant matches
+      == searches[..done].flat_map(each => examine(query, each.depot, each.outcome).matches)
+
     findings = examine(query, search.depot, search.outcome)
-    depot_lines.add("depot {search.depot} {findings.status.name} tries {search.calls} ")
-    depot_lines.add("matches {findings.matches.size}\n")
-    statuses.push(findings.status)
+    depots.push(DepotLine {
+      depot: search.depot,
+      status: findings.status,
+      calls: search.calls,
+      matches: findings.matches.size,
+    })
+
     matches.append(findings.matches)
   }
 
-  summary = status.summarize(statuses)
+  summary = status.summarize(depots.map(line => line.status))
   total = matches.size
-  shown = ranking.rank(matches, query.show)
-
-  var text = "result {summary.state.word} {summary.complete}/{summary.depots} "
-  text.add("matches {total} shown {shown.size}\n")
-  text.add(depot_lines)
-  for index, entry in shown { text.add(match_line(index + 1, entry)) }
-  Report { summary, text }
+  Report { summary, depots, total, shown: ranking.rank(matches, query.show) }
 }
 
 // R2, R6 to R8: the status that a search's outcome earns.
@@ -96,6 +135,17 @@ fn examine_answer(query: Query, depot: Str, answer: [List<u8>]) -> Findings {
   })
 
   Findings { status: :complete, matches }
+}
+
+pub fn Report.text(self) -> Text {
+  var text = "result {@summary.state.word} {@summary.complete}/{@summary.depots} "
+  text.add("matches {@total} shown {@shown.size}\n")
+  for line in @depots {
+    text.add("depot {line.depot} {line.status.name} tries {line.calls} matches {line.matches}\n")
+  }
+
+  for index, entry in @shown { text.add(match_line(index + 1, entry)) }
+  text
 }
 
 fn match_line(rank: Int, entry: Match) -> Text {

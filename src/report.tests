@@ -13,7 +13,7 @@ test "the counts are taken before `show` is applied" {
     answered("b", ["X 2024-05-02T10:00 HAT blue", "Y 2024-05-02T10:00 glove"]),
     answered("a", ["X 2024-05-02T10:00 hat", "Z 2024-05-03T10:00 Hat red"]),
   ]
-  expect report(asking("show 2"), searches).text == """
+  expect report(asking("show 2"), searches).text() == """
     result complete 2/2 matches 3 shown 2
     depot b complete tries 1 matches 1
     depot a complete tries 1 matches 2
@@ -32,7 +32,7 @@ test "every depot whose answer is missing is named, and contributes nothing" {
     Search { depot: "e", calls: 4, outcome: :deadline },
     Search { depot: "f", calls: 5, outcome: :cancelled },
   ]
-  expect report(asking(""), searches).text == """
+  expect report(asking(""), searches).text() == """
     result none 0/6 matches 0 shown 0
     depot a malformed tries 1 matches 0
     depot b malformed tries 1 matches 0
