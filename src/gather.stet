@@ -28,6 +28,9 @@ fn Countdown.is_over(self) -> Bool { @left == 0 }
 
 // Returns a search for each depot, in the claim's order.
 pub fn gather(query: Query) -> List<Search> uses Outside, Clock.monotonic, tasks {
+  claim result.size == query.depots.size
+  claim every at, search in result { search.depot == query.depots[at] }
+
   started = Clock.monotonic()
   deadline = started + query.deadline
   with FirstCalls = Countdown { left: query.depots.size } {
@@ -48,6 +51,12 @@ fn wait_for_cancellation(deadline: MonotonicTime) {
   }
 }
 
+// The clock has shown the deadline, or a call that had until then has run out of time.
+spec fn has_met_deadline(deadline: MonotonicTime) -> Bool {
+  (any Clock.monotonic() returned now { now >= deadline })
+    or any call(_, attempt_limit, _) returned :deadline { attempt_limit >= deadline }
+}
+
 fn search_depot(
   depot: Str,
   query: Query,
@@ -57,6 +66,29 @@ fn search_depot(
   // A depot is never called more often than the claim allows, and every call is reported.
   claim 1 <= result.calls <= query.tries
   claim result.calls == Outside.search.calls.size
+
+  // Only this depot is called, and it's called again only after a failure or a timeout.
+  claim result.depot == depot
+  claim before Outside.search(name) { name == depot }
+  claim before Outside.search(_) {
+    every Outside.search(_) returned reply { reply is :failed | :timed_out }
+  }
+
+  // R6 to R8: the last call decides. A search without an answer only stops when its tries are used
+  // up, or the gather has ended.
+  claim last Outside.search returned reply and match result.outcome {
+    :answered(answer) => reply == :answered(answer)
+    :garbled => reply is :malformed
+    :failed => reply is :failed and result.calls == query.tries
+    :timeout => reply is :timed_out and result.calls == query.tries
+    :deadline => has_met_deadline(deadline)
+    :cancelled => reply is :canceled or is_cancelled returned true
+  }
+
+  // An answer that has arrived is never thrown away.
+  claim every Outside.search(_) returned reply {
+    if reply is :answered(answer) { result.outcome == :answered(answer) }
+  }
 
   FirstCalls.count_one()  // No other task runs between this and the first call.
   var calls = 0, call_started = started
@@ -68,14 +100,21 @@ fn search_depot(
     }
 
     // The gather may have ended while this task was waiting for its turn to run.
-    if tasks.is_canceled() { return Search { depot, calls, outcome: :cancelled } }
+    if is_cancelled() { return Search { depot, calls, outcome: :cancelled } }
     call_started = Clock.monotonic()
     if call_started >= deadline { return Search { depot, calls, outcome: :deadline } }
   }
 }
 
+// A claim can ask about calls of this, but not about those of `tasks`.
+fn is_cancelled() -> Bool { tasks.is_canceled() }
+
 // Makes one call, and returns what the depot's outcome is if that's the last.
 fn call(depot: Str, attempt_limit: MonotonicTime, deadline: MonotonicTime) -> Outcome {
+  // R7: only the deadline applies if the attempt's limit is at or after it.
+  claim (result is :timeout) == (Outside.search returned :timed_out and attempt_limit < deadline)
+  claim (result is :deadline) == (Outside.search returned :timed_out and attempt_limit >= deadline)
+
   // With no time at all, the call wouldn't even start.
   time_left = max(min(attempt_limit, deadline) - Clock.monotonic(), 1us)
   match tasks.limit_waits(time_left, () => Outside.search(depot)) {
