@@ -51,6 +51,30 @@ fn run() -> u8 {
 }
 
 fn main() -> u8 {
+  // R1: no search starts until both inputs have been accepted.
+  claim before gather.gather(asked) { read_query returned asked and read_scenario returned _ }
+  claim never uses Player.search except [gather.gather]
+
+  // Exit 2 means exactly that there was no search, and then nothing is printed.
+  claim (result == 2) == (gather.gather never called)
+  claim if result == 2 { io.write_stdout never called }
+
+  // What's printed is the report on that gather, with a line for each depot in the claim's order.
+  claim if result != 2 and result != 4 {
+    any gather.gather(asked) returned searches {
+      found = report.report(asked, searches)
+      io.printed() == found.text().bytes and found.depots.map(line => line.depot) == asked.depots
+    }
+  }
+
+  // It exits with 0 if every depot gave a valid answer, 3 if none did, and otherwise 1.
+  claim (result == 4) == (io.write_stdout failed _)
+  claim every gather.gather(asked) returned searches {
+    answers = searches.count(search => report.has_valid_answer(search))
+    result == 4
+      or result == if answers == asked.depots.size { 0 } else if answers == 0 { 3 } else { 1 }
+  }
+
   run() catch refusal {
     io.print_error(refusal.message)
     refused_code
