@@ -61,6 +61,22 @@ test "a reply counts just before a limit, and is discarded just after it" {
   expect run("deadline 500, attempt 900, tries 1", script) == "answered 1, deadline 1 in 500"
 }
 
+fn run_in_any_order(limits: Str, script: Str) -> Text {
+  simulate(only: [], () => run(limits, script))
+}
+
+test "a reply of exactly `attempt` is too late, on a first call or a retry" {
+  script =
+    "reply a 500 answer, reply a 499 answer, reply b 1 fail, reply b 500 {each("answer", "fail")}"
+  expect run_in_any_order(two_tries, script) == "answered 2, timeout 2 in 999"
+}
+
+test "a reply exactly at the deadline is too late" {
+  script = "reply a 600 {each("answer", "fail")}, reply b 100 fail, reply b 500 answer"
+  expect run_in_any_order("deadline 600, attempt {each(600, 900)}, tries 2", script)
+    == "deadline 1, deadline 2 in 600"
+}
+
 test "a cancellation ends the unfinished depots, and the finished keep their results" {
   expect run(two_tries, "cancel 400, reply a 0 answer, reply b 401 answer")
     == "answered 1, cancelled 1 in 400"

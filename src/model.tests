@@ -1,7 +1,7 @@
 // A plain model of SPEC.md, which works out a gather by arithmetic and calls none of the program.
 //
-// The spec leaves open what happens when a reply ties with a limit or a cancellation, so those
-// never meet here. Limits are whole hundreds of milliseconds, each reply adds 10 more, and a
+// Limits are whole hundreds of milliseconds, and so are replies, or 10 more, so they often tie. The
+// limit wins then (NOTES.md). A call that ties with a cancellation may go either way, so a
 // cancellation comes 70 past a hundred, or exactly at the deadline.
 import server/scenarios { CommandResult }
 
@@ -23,7 +23,8 @@ type Words = List<Word> where 1 <= it.size <= 3
 type Tag = Int where 0 <= it <= 11
 type Item { tag: Tag, time: Time, words: Words }
 type Items = List<Item> where it.size <= 4
-type Reply = answer(Hundreds, Items) | broken_answer(Hundreds) | failure(Hundreds) | silent
+type Delay { hundreds: Hundreds, is_round: Bool }
+type Reply = answer(Delay, Items) | broken_answer(Delay) | failure(Delay) | silent
 type Replies = List<Reply> where it.size <= 5
 type Depots = List<Replies> where 1 <= it.size <= 3
 type Cancel = after(Hundreds) | at_deadline
@@ -43,7 +44,11 @@ pub type Story {
 const names: [Str; 3] = ["north", "east", "south"]
 
 fn spelled(words: [Word]) -> Text { words.map(word => word.text).join(" ") }
-fn delay_ms(delay: Hundreds) -> Int { delay * 100 + 10 }
+
+fn delay_ms(delay: Delay) -> Int {
+  delay.hundreds * 100 + if delay.is_round { 0 } else { 10 }
+}
+
 fn Story.deadline_ms(self) -> Int { @deadline * 200 }
 fn Story.attempt_ms(self) -> Int { (@attempt + 1) * 100 }
 
@@ -105,7 +110,7 @@ fn Story.play(self, reply: Reply, calls: Int) -> Finish {
     :silent => timeout
   }
 
-  if finish.at_ms > @attempt_ms() { timeout } else { finish }
+  if finish.at_ms >= @attempt_ms() { timeout } else { finish }
 }
 
 fn Story.finish(self, replies: [Reply]) -> Finish {

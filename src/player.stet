@@ -1,4 +1,5 @@
 // Plays the outside from a scenario. No other part sees a delay or an outcome ahead of time.
+import tasks
 import ./outside { Outside }
 import ./scenario { Scenario }
 
@@ -10,8 +11,8 @@ pub data Player {}
 pub Player is Outside {
   fn search(self, depot: Str) -> Outside.search {
     match Script.next_reply(depot) {
-      :answer(delay, answer) => if waits_out(delay) { :answered(answer) } else { :canceled }
-      :failure(delay) => if waits_out(delay) { :failed } else { :canceled }
+      :answer(delay, answer) => if replies_after(delay) { :answered(answer) } else { :canceled }
+      :failure(delay) => if replies_after(delay) { :failed } else { :canceled }
       :silent => {
         wait_until_given_up()
         :canceled
@@ -28,6 +29,14 @@ pub Player is Outside {
       :canceled
     }
   }
+}
+
+// A real call takes a little longer than its delay, so one that needs all of its caller's time is
+// too late. That's decided here, and not by a race of two timers, so that every clock agrees.
+fn replies_after(delay: Duration) -> Bool {
+  if delay < tasks.deadline_left() { return waits_out(delay) }
+  wait_until_given_up()
+  false
 }
 
 // Returns false if the caller gave up first. `tasks.sleep` won't do, as it may add a millisecond.

@@ -47,6 +47,17 @@ def the_deadline_wins_ties():
         )
 
 
+def a_reply_of_exactly_attempt_is_too_late():
+    scenario = "reply a 100 answer\nreply a 100 fail\nreply b 0 fail\nreply b 100 answer"
+    for _ in range(10):
+        expect(
+            start("a b", "deadline 60000\nattempt 100\ntries 2", scenario), 3,
+            "result none 0/2 matches 0 shown 0\n"
+            "depot a timeout tries 2 matches 0\ndepot b timeout tries 2 matches 0\n",
+            "incomplete 0/2\n",
+        )
+
+
 def a_stall_changes_no_result():
     """The program is paused until its deadline has passed, as on an overloaded machine."""
     scenario = "reply a 600 answer\ncancel 800\nreply b 1000 answer"
@@ -65,4 +76,5 @@ def a_stall_changes_no_result():
 
 silent_depots_hold_up_nothing()
 the_deadline_wins_ties()
+a_reply_of_exactly_attempt_is_too_late()
 a_stall_changes_no_result()
