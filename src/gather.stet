@@ -31,24 +31,50 @@ pub fn gather(query: Query) -> List<Search> uses Outside, Clock.monotonic, tasks
   claim result.size == query.depots.size
   claim every at, search in result { search.depot == query.depots[at] }
 
+  // Each is what its depot's search returned, except that a cancellation may replace the deadline.
+  claim every search in result {
+    any search_depot(_, _, _, _) returned made {
+      search == made
+        or (made.outcome is :deadline and search == Search { ..made, outcome: :cancelled })
+    }
+  }
+
+  // R8: after a cancellation that came first, the deadline applies to no depot.
+  claim if wait_for_cancellation returned true {
+    every search in result { search.outcome is not :deadline }
+  }
+
   started = Clock.monotonic()
   deadline = started + query.deadline
-  with FirstCalls = Countdown { left: query.depots.size } {
-    tasks.cancel_when(
+  var was_cancelled = false
+  searches = with FirstCalls = Countdown { left: query.depots.size } {
+    tasks.cancel_when_with(
+      edit was_cancelled,
       () => tasks.map(query.depots, depot => search_depot(depot, query, started, deadline)),
-      () => wait_for_cancellation(deadline),
+      (edit heard) => { heard = wait_for_cancellation(deadline) },
     )
   }
+
+  // After a stall, a search may see the deadline before it hears of an earlier cancellation.
+  searches.map(search => if was_cancelled and search.outcome is :deadline {
+    Search { ..search, outcome: :cancelled }
+  } else {
+    search
+  })
 }
 
-// Returns when the operator cancels, or else when the searches have ended. A cancellation at or
-// after the deadline is ignored, so that the deadline wins a tie.
-fn wait_for_cancellation(deadline: MonotonicTime) {
+// Returns true when the operator cancels, or else false when the searches have ended. A
+// cancellation at or after the deadline is ignored, so that the deadline wins a tie.
+fn wait_for_cancellation(deadline: MonotonicTime) -> Bool {
+  claim result == any Outside.wait_for_cancel() returned :cancelled_at(moment) { moment < deadline }
+
   if Outside.wait_for_cancel() is :cancelled_at(moment) and moment < deadline {
     _ = countdown_changed.wait_until(forever, () => FirstCalls.is_over())
-  } else {
-    while tasks.sleep(forever) is :woke {}
+    return true
   }
+
+  while tasks.sleep(forever) is :woke {}
+  false
 }
 
 // The clock has shown the deadline, or a call that had until then has run out of time.

@@ -85,7 +85,12 @@ test "a cancellation ends the unfinished depots, and the finished keep their res
 }
 
 test "every first call starts, even if the operator cancels at once" {
-  expect run(two_tries, "cancel 0") == "cancelled 1, cancelled 1 in 0"
+  expect run_in_any_order(two_tries, "cancel 0") == "cancelled 1, cancelled 1 in 0"
+}
+
+test "the deadline wins if a reply, a timeout and the cancellation all tie with it" {
+  expect run_in_any_order("deadline 600, attempt 600, tries 2", "cancel 600, reply a 600 answer")
+    == "deadline 1, deadline 1 in 600"
 }
 
 test "the earlier of cancellation and deadline applies, and the deadline wins a tie" {
@@ -93,6 +98,28 @@ test "the earlier of cancellation and deadline applies, and the deadline wins a 
   expect run(limits, "cancel 599") == "cancelled 1, cancelled 1 in 599"
   expect run(limits, "cancel 600") == "deadline 1, deadline 1 in 600"
   expect run(limits, "cancel 601") == "deadline 1, deadline 1 in 600"
+}
+
+// The spec leaves this tie open. So a's result has to be exactly that of a cancellation just before
+// its call ends, or of one just after. Either way the gather ends then, and b keeps its answer.
+fn expect_tie(reply: Str, cancel_ms: Int, tries: Int, if_call_wins: Str) {
+  script = "reply a {reply}, reply a 1 answer, reply b 1 answer, cancel {cancel_ms}"
+  allowed = ["cancelled 1", if_call_wins].map(a => "{a}, answered 1 in {cancel_ms}")
+  expect allowed.has(run_in_any_order("deadline 1500, attempt 500, tries {tries}", script))
+}
+
+test "an answer that ties with the cancellation is kept whole or dropped" {
+  expect_tie("100 answer", cancel_ms: 100, tries: each(1, 2), if_call_wins: "answered 1")
+}
+
+test "a failure that ties with the cancellation gets no further than starting its retry" {
+  (tries, if_call_wins) = each((1, "failed 1"), (2, "cancelled 2"))
+  expect_tie("100 fail", cancel_ms: 100, tries: tries, if_call_wins: if_call_wins)
+}
+
+test "a timeout that ties with the cancellation gets no further than starting its retry" {
+  (tries, if_call_wins) = each((1, "timeout 1"), (2, "cancelled 2"))
+  expect_tie(each("silent", "500 answer"), cancel_ms: 500, tries: tries, if_call_wins: if_call_wins)
 }
 
 test "a cancellation after all have finished has no effect, and isn't waited for" {
@@ -111,4 +138,25 @@ test "a reply that broke on its way isn't retried" {
   with Script = scenario.parse("reply a 0 answer\nreply b 0 answer"), Outside = Player {} {
     expect gather(asked).map(describe) == ["garbled 1", "answered 1"]
   }
+}
+
+// Holds the core from 100 ms until 700 ms, as an overloaded machine might.
+fn run_with_stall(script: Str) -> Text {
+  sim.set_max_delay(0ms)
+  simulate(
+    only: [],
+    () => tasks.all(
+      () => run("deadline 500, attempt 200, tries 2", script),
+      () => if tasks.sleep(100ms) is :woke { Timer.block_core(600ms) },
+    ).0,
+  )
+}
+
+test "no retry starts after a stall past the deadline" {
+  expect run_with_stall("reply a 150 fail, {each("", "cancel 500", "cancel 550")}")
+    == "deadline 1, deadline 1 in 700"
+}
+
+test "a cancellation before the deadline applies to a retry that a stall held up" {
+  expect run_with_stall("reply a 150 fail, cancel 400") == "cancelled 1, cancelled 1 in 700"
 }

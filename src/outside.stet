@@ -10,6 +10,7 @@ pub type Answer = Frozen<List<List<u8>>>
 pub port Outside {
   search(depot: Str) within forever -> answered(Answer) | failed
 
-  // Says when the operator cancelled, since on a busy machine the caller may hear of it late.
+  // Says when the operator cancelled, since on a busy machine the caller may hear of it late. A
+  // cancellation that has already happened is reported even if the caller has just given up.
   wait_for_cancel() within forever -> cancelled_at(MonotonicTime)
 }

@@ -23,7 +23,7 @@ pub Player is Outside {
   fn wait_for_cancel(self) -> Outside.wait_for_cancel {
     if Script.cancel_delay() is some(delay) {
       due = Clock.monotonic() + delay
-      if waits_out(delay) { :cancelled_at(due) } else { :canceled }
+      if waits_out(delay) or Clock.monotonic() >= due { :cancelled_at(due) } else { :canceled }
     } else {
       wait_until_given_up()
       :canceled

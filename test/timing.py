@@ -17,12 +17,24 @@ def start(depots, limits, scenario):
         )
 
 
-def expect(process, exit_code, stdout, stderr):
+def finish(process):
     try:
         output = process.communicate(timeout=20)
     finally:
         process.kill()
-    assert (process.returncode, *output) == (exit_code, stdout, stderr), output
+    return (process.returncode, *output)
+
+
+def expect(process, exit_code, stdout, stderr):
+    result = finish(process)
+    assert result == (exit_code, stdout, stderr), result
+
+
+def stall(process):
+    time.sleep(0.5)
+    process.send_signal(signal.SIGSTOP)
+    time.sleep(1.5)
+    process.send_signal(signal.SIGCONT)
 
 
 def silent_depots_hold_up_nothing():
@@ -58,14 +70,32 @@ def a_reply_of_exactly_attempt_is_too_late():
         )
 
 
+def the_cancellation_wins_a_tie_with_a_reply():
+    scenario = "cancel 30\nreply a 30 answer\nreply b 30 fail\nreply b 0 answer"
+    for _ in range(10):
+        expect(
+            start("a b", "deadline 60000\nattempt 60000\ntries 2", scenario), 3,
+            "result none 0/2 matches 0 shown 0\n"
+            "depot a cancelled tries 1 matches 0\ndepot b cancelled tries 1 matches 0\n",
+            "incomplete 0/2\n",
+        )
+
+
+def a_timeout_that_ties_with_the_cancellation_goes_either_way():
+    """The two timers start microseconds apart, and the spec doesn't say which wins."""
+    for tries, if_timeout_wins in [(1, "timeout tries 1"), (2, "cancelled tries 2")] * 5:
+        result = finish(start("a", f"deadline 60000\nattempt 300\ntries {tries}", "cancel 300"))
+        assert result in [
+            (3, f"result none 0/1 matches 0 shown 0\ndepot a {a} matches 0\n", "incomplete 0/1\n")
+            for a in ["cancelled tries 1", if_timeout_wins]
+        ], result
+
+
 def a_stall_changes_no_result():
     """The program is paused until its deadline has passed, as on an overloaded machine."""
     scenario = "reply a 600 answer\ncancel 800\nreply b 1000 answer"
     process = start("a b", "deadline 1200\nattempt 1200\ntries 1", scenario)
-    time.sleep(0.5)
-    process.send_signal(signal.SIGSTOP)
-    time.sleep(1)
-    process.send_signal(signal.SIGCONT)
+    stall(process)
     expect(
         process, 1,
         "result partial 1/2 matches 0 shown 0\n"
@@ -74,7 +104,20 @@ def a_stall_changes_no_result():
     )
 
 
+def a_stall_before_a_retry_keeps_the_cancellation():
+    process = start("a", "deadline 1200\nattempt 1200\ntries 2", "reply a 1000 fail\ncancel 1100")
+    stall(process)
+    expect(
+        process, 3,
+        "result none 0/1 matches 0 shown 0\ndepot a cancelled tries 1 matches 0\n",
+        "incomplete 0/1\n",
+    )
+
+
 silent_depots_hold_up_nothing()
 the_deadline_wins_ties()
 a_reply_of_exactly_attempt_is_too_late()
+the_cancellation_wins_a_tie_with_a_reply()
+a_timeout_that_ties_with_the_cancellation_goes_either_way()
 a_stall_changes_no_result()
+a_stall_before_a_retry_keeps_the_cancellation()
