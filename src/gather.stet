@@ -35,7 +35,9 @@ pub fn gather(query: Query) -> List<Search> uses Outside, Clock.monotonic, tasks
   claim every search in result {
     any search_depot(_, _, _, _) returned made {
       search == made
-        or (made.outcome is :deadline and search == Search { ..made, outcome: :cancelled })
+        or (wait_for_cancellation returned true
+          and made.outcome is :deadline
+          and search == Search { ..made, outcome: :cancelled })
     }
   }
 

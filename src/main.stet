@@ -55,6 +55,9 @@ fn main() -> u8 {
   claim before gather.gather(asked) { read_query returned asked and read_scenario returned _ }
   claim never uses Player.search except [gather.gather]
 
+  // Inputs that have been accepted are always searched.
+  claim if read_query returned _ and read_scenario returned _ { result != 2 }
+
   // Exit 2 means exactly that there was no search, and then nothing is printed.
   claim (result == 2) == (gather.gather never called)
   claim if result == 2 { io.write_stdout never called }
