@@ -2,10 +2,11 @@
 
 ## Open questions about the spec
 - **Is a reply of exactly `attempt` or `deadline` milliseconds in time?** R6 abandons a call that
-  *exceeds* `attempt`, but the examples abandon calls *at* it. On the real clock such a reply takes a
-  little longer than its limit, so it's too late. The tests' simulated clock lets it in.
+  *exceeds* `attempt`, but the examples abandon calls *at* it. A real call takes a little longer than its
+  delay, so here such a reply is too late, on the real clock and the simulated one alike.
 - **What wins when the operator cancels just as a call ends?** R8 only settles the tie with the
-  deadline. Here it's whichever the gather hears of first, which in practice is the cancellation. Even
+  deadline. Here it's whichever the gather hears of first, which in practice is the cancellation. If
+  it's the call, its answer or last failure stands, or its retry starts, is counted and is cancelled. Even
   with `cancel 0`, every depot's first call starts.
 
 ## Rules that must always hold

@@ -27,19 +27,37 @@ To use real depots, provide the port in src/outside.stet in place of src/player.
 - The ranking is the matches in R5's order, cut off at `show`. None is invented or duplicated, and none
   that's cut off scores higher than one that's kept (P2).
 - The retry rule allows another call exactly after a failure or a timeout, while there are tries left
-  (P3). A depot's search makes from 1 to `tries` calls, and counts them correctly.
+  (P3).
 - The summary counts the complete depots and all depots, and its state is as R10 says (P4).
-- A depot that didn't answer isn't given the status `complete`, and only a complete one yields matches.
+- A depot's search makes from 1 to `tries` calls, all to that depot, and counts them correctly. It calls
+  again only after a failure or a timeout. After one of those it stops only if its tries are used up, or it
+  has seen the deadline or a cancellation. An answer that a call returned is never dropped. This holds
+  whatever the calls return. When they return is only tested.
+- A depot that answered is `complete` exactly if every record is well formed and no tag repeats, and is
+  otherwise `malformed`. One that didn't answer has the status that its search ended with. Which texts
+  are valid times, and what time each means, is only tested.
+- A complete depot's matches are exactly its records that score, each with its own tag, time and words.
+  No other depot yields any.
+- The report has one entry for each depot, in the claim's order, with its status, calls and number of
+  matches. M is the sum of those numbers, and what's shown is the ranking of all the depots' matches.
+  Standard output is that report's text, but how the text spells the report is only tested.
+- After a gather, the exit code is 0 if every depot gave a valid answer, 3 if none did, and otherwise 1.
+  It's 4 instead exactly if the output couldn't be written.
+- The depots are searched exactly if the claim and the scenario were both accepted, and not before.
+  Otherwise it exits with 2 and prints no result. Which inputs are accepted is only tested.
+
+The proofs don't show that the program ends, or that it has enough memory.
 
 ## What's only tested
-- Reading the claim, the scenario and the records, which includes refusing a whole answer for one bad
-  record.
-- Passing the right values to the proved rules, printing their results, and the exit code.
-- All timing: retries, limits and cancellation, that the order of answers doesn't matter (P5), and that
-  silent depots hold nothing up (P6).
+- Reading the claim and the scenario, and reading and printing times.
+- The spelling of the output, and the messages on standard error.
+- Playing the scenario.
+- All timing: when limits and the cancellation take effect, ties among them and with replies, stalls,
+  that the order of answers doesn't matter (P5), and that silent depots hold nothing up (P6).
 
-Generated gathers are compared with a plain model of the spec, on a simulated clock. The scripts in
-test/ run the built program on the real clock, and with large answers. Everything is held in memory:
-2.5 million records (250 MB) took about 4 seconds and 860 MB.
+Generated gathers are compared with a plain model of the spec, on a simulated clock. Ties and stalls are
+tried there with the tasks in different orders. The scripts in test/ run the built program on the real
+clock, and with large answers. Everything is held in memory: 1.3 million records took about 2 seconds
+and 340 MB.
 
 As it runs, the program is denied every file but the scenario, which it can only read.
