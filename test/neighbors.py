@@ -1,0 +1,38 @@
+#!/usr/bin/env python3
+"""Runs the built program, $PROGRAM, to see that one depot's large answer holds up no other depot.
+
+The simulated clock can't show this, since work takes no time on it.
+"""
+import os
+import subprocess
+from pathlib import Path
+
+# This depot is called again at 0, 100 and 200 ms, and has 20 ms to spare before the deadline.
+claim = "depots large prompt\nwords hat\nsince 2024-05-01T00:00\ndeadline 220\nattempt 100\ntries 4"
+prompt_replies = (
+    "reply prompt 0 fail\nreply prompt silent\nreply prompt silent\n"
+    "reply prompt 0 answer\nitem P 2024-05-02T10:00 hat\n"
+)
+
+
+def expect_no_delay(large_replies, large_status):
+    Path("scenario").write_text(prompt_replies + large_replies)
+    expected = [
+        f"depot large {large_status} matches 0",
+        "depot prompt complete tries 4 matches 1",
+        "match 1 score 1 2024-05-02T10:00 P prompt hat",
+    ]
+
+    # A busy machine may hold up one run, but a delay of the program's own making spoils them all.
+    for _ in range(5):
+        result = subprocess.run(
+            [os.environ["PROGRAM"], "scenario"],
+            input=claim, capture_output=True, text=True, timeout=60,
+        )
+        assert result.returncode in (0, 1, 3), result
+        if result.stdout.splitlines()[1:] == expected:
+            return
+    raise AssertionError(f"{large_replies[:60]!r} gave:\n{result.stdout}")
+
+
+expect_no_delay("reply large 150 answer\n" + "item x\n" * 8_000_000, "deadline tries 3")
