@@ -35,4 +35,19 @@ def expect_no_delay(large_replies, large_status):
     raise AssertionError(f"{large_replies[:60]!r} gave:\n{result.stdout}")
 
 
-expect_no_delay("reply large 150 answer\n" + "item x\n" * 8_000_000, "deadline tries 3")
+# One is slow to check, and the other is slow to copy or to throw away.
+valid = "".join(f"item T-{n} 2024-05-02T10:00 red coat\n" for n in range(500_000))
+malformed = "item x\n" * 8_000_000
+
+# The large depot's calls start and end just ahead of the prompt one's, where a delay does most harm.
+for items, status in [(valid, "complete"), (malformed, "malformed")]:
+    for replies, large_status in [
+        ("reply large 0 answer", f"{status} tries 1"),
+        ("reply large 99 answer", f"{status} tries 1"),
+        ("reply large silent\nreply large 0 answer", f"{status} tries 2"),
+        ("reply large 150 answer", "deadline tries 3"),
+        ("reply large 0 fail\nreply large 150 answer", "deadline tries 4"),
+        ("reply large 0 answer\nreply large 0 answer", "complete tries 1"),
+        ("reply unsearched 0 answer", "deadline tries 3"),
+    ]:
+        expect_no_delay(f"{replies}\n{items}", large_status)
