@@ -6,7 +6,8 @@
 pub type Answer = Frozen<List<List<u8>>>
 
 // Both operations block. Their give-up signal is the calling task's time limit or cancellation,
-// which ends them at once with `:timed_out` or `:canceled`.
+// which ends them at once with `:timed_out` or `:canceled`. All the calls share one core, so a
+// provider that does long work on an answer, even just freeing it, holds up the other depots.
 pub port Outside {
   search(depot: Str) within forever -> answered(Answer) | failed
 

@@ -6,12 +6,18 @@ const max_delay_ms = 60_000
 
 pub type Reply = answer(Duration, Answer) | failure(Duration) | silent
 
-pub type Scenario { replies: Map<Text, Deque<Reply>> = Map(), cancel: Duration? = none }
+// Replies are kept after they've been played. Otherwise giving up on a large answer would free it
+// during the gather, which takes long enough to hold up other depots' calls.
+type Replies { all: List<Reply> = [], played: Size = 0 }
 
-// Removes and returns the reply that plays the depot's next call.
+pub type Scenario { replies: Map<Text, Replies> = Map(), cancel: Duration? = none }
+
+// Returns the reply that plays the depot's next call, and moves on to the one after it.
 pub fn Scenario.next_reply(edit self, depot: Str) -> Reply {
   edit replies = @replies.get(depot) else return :silent
-  replies.pop_front() else :silent
+  reply = replies.all.get(replies.played) else return :silent
+  replies.played += 1
+  reply
 }
 
 pub fn Scenario.cancel_delay(self) -> Duration? { @cancel }
@@ -67,7 +73,7 @@ fn Reader.close_answer(edit self) {
 }
 
 fn Reader.add_reply(edit self, depot: Str, take reply: Reply) {
-  @scenario.replies.get_or_insert(depot, Deque()).push_back(reply)
+  @scenario.replies.get_or_insert(depot, Replies {}).all.push(reply)
 }
 
 fn parse_delay(field: [u8]) -> Duration? {
