@@ -31,6 +31,13 @@ pub fn gather(query: Query) -> List<Search> uses Outside, Clock.monotonic, tasks
   claim result.size == query.depots.size
   claim every at, search in result { search.depot == query.depots[at] }
 
+  // No depot is called more often than the claim allows: each has one search, with the claim's own
+  // limits, and nothing else calls it.
+  claim every search in result { 1 <= search.calls <= query.tries }
+  claim search_depot.calls.size == query.depots.size
+  claim before search_depot(_, asked, _, _) { asked == query }
+  claim never uses Outside.search except [search_depot]
+
   // Each is what its depot's search returned, except that a cancellation may replace the deadline.
   claim every search in result {
     any search_depot(_, _, _, _) returned made {

@@ -55,8 +55,9 @@ fn main() -> u8 {
   claim before gather.gather(asked) { read_query returned asked and read_scenario returned _ }
   claim never uses Player.search except [gather.gather]
 
-  // Inputs that have been accepted are always searched.
+  // Inputs that have been accepted are always searched, and only once.
   claim if read_query returned _ and read_scenario returned _ { result != 2 }
+  claim gather.gather.calls.size <= 1
 
   // Exit 2 means exactly that there was no search, and then nothing is printed.
   claim (result == 2) == (gather.gather never called)
