@@ -8,6 +8,13 @@
   deadline. Here it's whichever the gather hears of first, which in practice is the cancellation. If
   it's the call, its answer or last failure stands, or its retry starts, is counted and is cancelled. Even
   with `cancel 0`, every depot's first call starts.
+- **Should a retry's delay and limit count from when it was due?** R7 only says when first calls start.
+  Here a retry counts from when it really starts, and the system's timers may be late by a thousandth of
+  the wait. So with `deadline 10003`, an instant answer after `reply a 10000 fail` may be too late. The
+  depot is then named as `deadline`. Counting from when it was due would shorten a real call's `attempt`.
+- **Does Reach cover Stet's runtime?** The program's own code keeps to it. As it starts, the runtime also
+  reads its own variables, such as STET_MEMORY, reads the memory limits in /proc and /sys, and asks the
+  system for random bytes. A bad STET_MEMORY stops the program with the runtime's own message.
 
 ## Rules that must always hold
 1. A partial result never passes for a complete one. Every depot whose answer is missing is named,
@@ -18,11 +25,13 @@
    listed twice.
 4. Nothing from a register that gave a bad record is shown.
 5. A depot is called again only after a failure or a timeout, and never more than `tries` times.
-6. A silent depot holds up no other, and no depot is waited for past the deadline or my cancellation.
+6. No depot holds up another, whether it's silent or its answer is large. None is waited for past the
+   deadline or my cancellation.
 7. The same answers give the same output, whatever order they came in.
 
 ## Other rules
-- A retry's `attempt` counts from when that call really starts. No retry starts once the gather has ended.
+- No retry starts once the gather has ended. But if the machine pauses the program, a retry that was due
+  before a cancellation may still start after it. It's counted, and cancelled at once.
 - Records are checked and ranked after the gather, so an answer that arrived in time counts however long
   it takes to read. With very large answers, the output can come after the deadline.
 - `item` with no space after it is a malformed scenario line. `item ` is an empty record, which makes

@@ -29,10 +29,11 @@ To use real depots, provide the port in src/outside.stet in place of src/player.
 - The retry rule allows another call exactly after a failure or a timeout, while there are tries left
   (P3).
 - The summary counts the complete depots and all depots, and its state is as R10 says (P4).
-- A depot's search makes from 1 to `tries` calls, all to that depot, and counts them correctly. It calls
-  again only after a failure or a timeout. After one of those it stops only if its tries are used up, or it
-  has seen the deadline or a cancellation. An answer that a call returned is never dropped. This holds
-  whatever the calls return. When they return is only tested.
+- Each depot is searched once. Its search makes from 1 to `tries` calls, all to that depot, and counts
+  them correctly. It calls again only after a failure or a timeout. After one of those it stops only if its
+  tries are used up, or it has seen the deadline or a cancellation. An answer that a call returned is never
+  dropped. This holds whatever the calls return. When they return is only tested, as is that the deadline
+  and the time for a call are the ones in the claim.
 - A depot that answered is `complete` exactly if every record is well formed and no tag repeats, and is
   otherwise `malformed`. One that didn't answer has the status that its search ended with. Which texts
   are valid times, and what time each means, is only tested.
@@ -53,11 +54,13 @@ The proofs don't show that the program ends, or that it has enough memory.
 - The spelling of the output, and the messages on standard error.
 - Playing the scenario.
 - All timing: when limits and the cancellation take effect, ties among them and with replies, stalls,
-  that the order of answers doesn't matter (P5), and that silent depots hold nothing up (P6).
+  that the order of answers doesn't matter (P5), and that silent depots (P6) and large answers hold up
+  no other depot.
 
 Generated gathers are compared with a plain model of the spec, on a simulated clock. Ties and stalls are
 tried there with the tasks in different orders. The scripts in test/ run the built program on the real
 clock, and with large answers. Everything is held in memory: 1.3 million records took about 2 seconds
 and 340 MB.
 
-As it runs, the program is denied every file but the scenario, which it can only read.
+As it runs, the program's own code is denied every file but the scenario, which it can only read.
+NOTES.md says what Stet's runtime touches besides.
