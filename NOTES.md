@@ -1,20 +1,7 @@
 # Notes
 
 ## Open questions about the spec
-- **Is a reply of exactly `attempt` or `deadline` milliseconds in time?** R6 abandons a call that
-  *exceeds* `attempt`, but the examples abandon calls *at* it. A real call takes a little longer than its
-  delay, so here such a reply is too late, on the real clock and the simulated one alike.
-- **What wins when the operator cancels just as a call ends?** R8 only settles the tie with the
-  deadline. Here it's whichever the gather hears of first, which in practice is the cancellation. If
-  it's the call, its answer or last failure stands, or its retry starts, is counted and is cancelled. Even
-  with `cancel 0`, every depot's first call starts.
-- **Should a retry's delay and limit count from when it was due?** R7 only says when first calls start.
-  Here a retry counts from when it really starts, and the system's timers may be late by a thousandth of
-  the wait. So with `deadline 10003`, an instant answer after `reply a 10000 fail` may be too late. The
-  depot is then named as `deadline`. Counting from when it was due would shorten a real call's `attempt`.
-- **Does Reach cover Stet's runtime?** The program's own code keeps to it. As it starts, the runtime also
-  reads its own variables, such as STET_MEMORY, reads the memory limits in /proc and /sys, and asks the
-  system for random bytes. A bad STET_MEMORY stops the program with the runtime's own message.
+None.
 
 ## Rules that must always hold
 1. A partial result never passes for a complete one. Every depot whose answer is missing is named,
@@ -30,6 +17,10 @@
 7. The same answers give the same output, whatever order they came in.
 
 ## Other rules
+- If a call wins a tie with the cancellation, its answer or last failure stands, or its retry starts, is
+  counted and is cancelled. Even with `cancel 0`, every depot's first call starts.
+- The system's timers may be late by a thousandth of the wait, which delays a retry. So with
+  `deadline 10003`, an instant answer after `reply a 10000 fail` may be too late.
 - No retry starts once the gather has ended. But if the machine pauses the program, a retry that was due
   before a cancellation may still start after it. It's counted, and cancelled at once.
 - Records are checked and ranked after the gather, so an answer that arrived in time counts however long
@@ -38,5 +29,8 @@
   its depot `malformed`.
 - A CR or a byte outside ASCII makes its line malformed, or its depot if it's in an item's text.
 - The one argument is always a path, even `-` or `--help`.
+- As it starts, Stet's runtime reads its own variables, such as STET_MEMORY, reads the memory limits in
+  /proc and /sys, and asks the system for random bytes. A bad STET_MEMORY stops the program with the
+  runtime's own message.
 - If standard input can't be read, it prints `unreadable claim` and exits with 2.
 - If the output can't be written, it prints `output lost: …` and exits with 4.

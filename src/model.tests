@@ -1,7 +1,7 @@
 // A plain model of SPEC.md, which works out a gather by arithmetic and calls none of the program.
 //
 // Limits are whole hundreds of milliseconds, and so are replies, or 10 more, so they often tie. The
-// limit wins then (NOTES.md). A call that ties with a cancellation may go either way, so a
+// limit wins then (R6, R7). A call that ties with a cancellation may go either way, so a
 // cancellation comes 70 past a hundred, or exactly at the deadline.
 import server/scenarios { CommandResult }
 
