@@ -6,8 +6,9 @@ None.
 ## Rules that must always hold
 1. A partial result never passes for a complete one. Every depot whose answer is missing is named,
    and the exit code is 0 only if there's none.
-2. An item is listed exactly when it has one of my words and came in at or after `since`, and its
-   score is the number of my different words that it has.
+2. An item is a match exactly when it qualifies and has no ruled-out word. It qualifies if it has one of
+   my terms, has every `need` term, and came in at or after `since`. Its score is the number of my
+   different terms that it has, so a term adds one at most, however many of its names the item has.
 3. The best matches come first. `show` only cuts the end off the list, and no match is invented or
    listed twice.
 4. Nothing from a register that gave a bad record is shown.
@@ -15,6 +16,9 @@ None.
 6. No depot holds up another, whether it's silent or its answer is large. None is waited for past the
    deadline or my cancellation.
 7. The same answers give the same output, whatever order they came in.
+8. Nothing is ruled out unseen. Adding a `without` line that's accepted only removes matches. The rest
+   keep their scores and order, and each depot's matches plus excluded equal its matches without that
+   line.
 
 ## Other rules
 - If a call wins a tie with the cancellation, its answer or last failure stands, or its retry starts, is
