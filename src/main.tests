@@ -150,6 +150,30 @@ test "show cuts the list, and one tag may come from two depots" with scenarios {
   expect_result(input, script, CommandResult { stdout: "{output}\n" })
 }
 
+const usual_limits = "since 2024-05-01T00:00\ndeadline 1500\nattempt 500\ntries 2\n"
+
+test "a term finds an item by any of its names" with scenarios {
+  input =
+    "depots north\nwords umbrella/brolly/umbrellas grey/silver SILVER/Grey/grey\n{usual_limits}"
+  script = """
+    reply north 0 answer
+    item N-1 2024-05-02T08:00 umbrella brolly umbrellas
+    item N-2 2024-05-02T09:00 Silver BROLLY
+    item N-3 2024-05-02T10:00 grey silver coat
+    item N-4 2024-05-02T11:00 red brollies
+    """
+
+  output = """
+    result complete 1/1 matches 3 shown 3
+    depot north complete tries 1 matches 3
+    match 1 score 2 2024-05-02T09:00 N-2 north Silver BROLLY
+    match 2 score 1 2024-05-02T08:00 N-1 north umbrella brolly umbrellas
+    match 3 score 1 2024-05-02T10:00 N-3 north grey silver coat
+    """
+
+  expect_result(input, script, CommandResult { stdout: "{output}\n" })
+}
+
 const valid_input =
   "depots a\nwords hat\nsince 2024-05-01T00:00\ndeadline 300\nattempt 300\ntries 1\n"
 

@@ -1,5 +1,12 @@
-// Scores a record against the claim's words (R3, R4).
+// Scores a record against the claim's terms (R3, R4).
 import ./records { Record }
+
+// The names that one thing goes by, such as umbrella and brolly.
+pub type Term = List<Text> where 1 <= it.size <= 8
+
+// The claim's terms, as they were written. Repeats are found once, and not for every record.
+pub type Sought { pub readonly terms: List<Term>, distinct: List<Term> }
+  claim @distinct == first_mentions(@terms, @terms.size)
 
 spec fn lower_case(c: u8) -> Int {
   if 'A' <= c <= 'Z' { Int(c) + 32 } else { Int(c) }
@@ -10,43 +17,75 @@ spec fn is_same_word(a: [u8], b: [u8]) -> Bool {
   a.size == b.size and every i in 0..a.size { lower_case(a[i]) == lower_case(b[i]) }
 }
 
-spec fn is_present(word: [u8], record: Record) -> Bool {
-  any other in record.words { is_same_word(word, other) }
+spec fn is_among(word: [u8], words: [Text]) -> Bool {
+  any other in words { is_same_word(word, other) }
 }
 
-spec fn is_repeat(words: [Text], at: Int) -> Bool {
-  0 <= at < words.size and any earlier in 0..at { is_same_word(words[at], words[earlier]) }
+// Terms with the same set of words are one term.
+spec fn is_same_term(a: [Text], b: [Text]) -> Bool {
+  (every word in a { is_among(word, b) }) and every word in b { is_among(word, a) }
 }
 
-// The number of distinct claim words that are in the record.
-spec fn distinct_present(words: [Text], record: Record) -> Int {
-  range_list(0, words.size).count(at => is_present(words[at], record) and not is_repeat(words, at))
+// The record has at least one of the words.
+spec fn is_present(words: [Text], record: Record) -> Bool {
+  any word in words {
+    any other in record.words { is_same_word(word, other) }
+  }
 }
 
-// Returns the record's score, or none if it doesn't match.
-pub fn score(words: [Text], since: Moment, record: Record) -> Size? {
-  // P1: there's a score exactly when R4 holds, and it's the count in R3.
-  claim (result is not none) == (distinct_present(words, record) >= 1 and record.time >= since)
-  claim if result is some(points) { points == distinct_present(words, record) }
+spec fn is_repeat(terms: [Term], at: Int) -> Bool {
+  0 <= at < terms.size and any earlier in 0..at { is_same_term(terms[at], terms[earlier]) }
+}
 
-  // A record that's recent enough is never overlooked if it has any of the words.
-  claim every word in words {
-    if record.time >= since and is_present(word, record) { result is not none }
+// Those of the first `count` terms that aren't repeats.
+spec fn first_mentions(terms: [Term], count: Int) -> [Term] {
+  if not 0 < count <= terms.size { return [] }
+  earlier = first_mentions(terms, count - 1)
+  if is_repeat(terms, count - 1) { earlier } else { earlier + [terms[count - 1]] }
+}
+
+// The number of distinct terms that the record has.
+spec fn distinct_present(terms: [Term], record: Record) -> Int {
+  range_list(0, terms.size).count(at => is_present(terms[at], record) and not is_repeat(terms, at))
+}
+
+pub fn Sought.new(take terms: List<Term>) -> Sought {
+  claim result.terms == old terms
+
+  var distinct = List<Term>()
+  for at, term in terms {
+    invariant distinct == first_mentions(terms, at)
+
+    if not terms[..at].any(earlier => has_same_words(term, earlier)) { distinct.push(term) }
+  }
+
+  Sought { terms, distinct }
+}
+
+fn has_same_words(a: Term, b: Term) -> Bool {
+  a.all(word => has_word(b, word)) and b.all(word => has_word(a, word))
+}
+
+fn has_word(term: Term, word: Str) -> Bool { term.any(other => word.equals_no_case_ascii(other)) }
+
+fn has_any(record: Record, words: [Text]) -> Bool {
+  words.any(word => record.words.any(other => word.equals_no_case_ascii(other)))
+}
+
+// Returns the record's score, or none if it doesn't qualify.
+pub fn score(sought: Sought, since: Moment, record: Record) -> Size? {
+  // P1: there's a score exactly when the record qualifies by R4, and it's the count in R3.
+  claim (result is not none)
+    == (distinct_present(sought.terms, record) >= 1 and record.time >= since)
+  claim if result is some(points) { points == distinct_present(sought.terms, record) }
+
+  // A record that's recent enough is never overlooked, whichever name it uses for a term.
+  claim every term in sought.terms {
+    if record.time >= since and is_present(term, record) { result is not none }
   }
 
   if record.time < since { return none }
 
-  var points = 0
-  for at, word in words {
-    invariant points
-      == range_list(0, at).count(i => is_present(words[i], record) and not is_repeat(words, i))
-    invariant points > 0 or every i in 0..at { not is_present(words[i], record) }
-
-    if record.words.any(other => word.equals_no_case_ascii(other))
-        and not words[..at].any(earlier => word.equals_no_case_ascii(earlier)) {
-      points += 1
-    }
-  }
-
+  points = sought.distinct.count(term => has_any(record, term))
   if points == 0 { none } else { points }
 }

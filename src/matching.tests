@@ -1,9 +1,15 @@
 import ./syntax
 
+fn terms_in(text: Str) -> List<Term> {
+  text.words().map(term => {
+    Term.of(term.split('/').map(word => "{word}")) else panic("the term is valid")
+  })
+}
+
 fn score_line(words: Str, line: Str) -> Int? {
   since = syntax.parse_time("2024-05-01T00:00") else panic("the time is valid")
   record = records.parse(line) else panic("the record is valid")
-  score(words.split(' ').map(word => "{word}"), since, record)
+  score(Sought(terms_in(words)), since, record)
 }
 
 test score_line {
@@ -13,4 +19,17 @@ test score_line {
   "hat", "hat 2024-05-02T10:00 cap"               => none
   "hat", "A 2024-05-01T00:00 hat"                 => 1
   "hat", "A 2024-04-30T23:59 hat"                 => none
+}
+
+test "a term scores once, for any of its words" {
+  expect score_line("hat/cap", "A 2024-05-02T10:00 CAP") == 1
+  expect score_line("hat/cap", "A 2024-05-02T10:00 cap hat cap") == 1
+  expect score_line("hat/cap", "A 2024-05-02T10:00 caps") is none
+}
+
+test "terms are one exactly if they have the same set of words" {
+  line = "A 2024-05-02T10:00 hat"
+  expect score_line("hat/cap CAP/Hat cap/hat/cap", line) == 1
+  expect score_line("hat hat/HAT", line) == 1
+  expect score_line(each("hat hat/cap", "hat/cap hat", "hat/cap hat/fez"), line) == 2
 }

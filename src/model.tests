@@ -20,6 +20,7 @@ table Time | text: Str {
 
 type Hundreds = Int where 0 <= it <= 3
 type Words = List<Word> where 1 <= it.size <= 3
+type Terms = List<Words> where 1 <= it.size <= 3
 type Tag = Int where 0 <= it <= 11
 type Item { tag: Tag, time: Time, words: Words }
 type Items = List<Item> where it.size <= 4
@@ -32,7 +33,7 @@ type Small = Int where 1 <= it <= 5
 
 pub type Story {
   depots: Depots,
-  words: Words,
+  words: Terms,
   since: Time,
   deadline: Small,
   attempt: Hundreds,
@@ -44,6 +45,10 @@ pub type Story {
 const names: [Str; 3] = ["north", "east", "south"]
 
 fn spelled(words: [Word]) -> Text { words.map(word => word.text).join(" ") }
+
+fn spelled_terms(terms: [Words]) -> Text {
+  terms.map(term => spelled(term).replace(" ", "/")).join(" ")
+}
 
 fn delay_ms(delay: Delay) -> Int {
   delay.hundreds * 100 + if delay.is_round { 0 } else { 10 }
@@ -60,7 +65,7 @@ fn Story.cancel_ms(self) -> Int? {
 }
 
 pub fn Story.claim_text(self) -> Text {
-  var text = "depots {names[..@depots.size].join(" ")}\nwords {spelled(@words)}\n"
+  var text = "depots {names[..@depots.size].join(" ")}\nwords {spelled_terms(@words)}\n"
   text.add("since {@since.text}\ndeadline {@deadline_ms()}\nattempt {@attempt_ms()}\n")
   text.add("tries {@tries}\n")
   if @show is some(cap) { text.add("show {cap}\n") }
@@ -133,6 +138,11 @@ fn Story.finish(self, replies: [Reply]) -> Finish {
 
 fn lowered(words: [Word]) -> Set<Text> { Set.of(words.map(word => word.text.lower_ascii())) }
 
+fn Story.score(self, item: Item) -> Int {
+  present = @words.filter(term => lowered(term).has_any(lowered(item.words)))
+  Set.of(present.map(term => lowered(term).keys().sorted())).size
+}
+
 pub data Expected { result: CommandResult, ends_at_ms: Int }
 
 pub fn Story.expected(self) -> Expected {
@@ -141,7 +151,7 @@ pub fn Story.expected(self) -> Expected {
     finish = @finish(replies)
     earlier = found.size
     for item in finish.items {
-      score = lowered(@words).intersection(lowered(item.words)).size
+      score = @score(item)
       if score >= 1 and item.time.text >= @since.text {
         found.push((-score, item.time.text, "T{item.tag}", names[at], spelled(item.words)))
       }

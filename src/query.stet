@@ -1,18 +1,19 @@
 // Reads the lost-property claim. It's called a query here, since `claim` is a word of Stet's.
+import ./matching { Sought, Term }
 import ./syntax
 
 const max_depots = 64
-const max_words = 32
+const max_terms = 32
 const max_limit_ms = 60_000
 
 pub type Depots = List<Text> where 1 <= it.size <= max_depots
-pub type Words = List<Text> where 1 <= it.size <= max_words
+type Terms = List<Term> where 1 <= it.size <= max_terms
 pub type Tries = Int where 1 <= it <= 5
 pub type Cap = Int where 1 <= it <= 1000
 
 pub data Query {
   depots: Depots,
-  words: Words,
+  sought: Sought,
   since: Moment,
   deadline: Duration,
   attempt: Duration,
@@ -25,7 +26,7 @@ pub type MissingLine { pub key: Text }
 // The lines that have been read so far.
 type Draft {
   depots: Depots? = none,
-  words: Words? = none,
+  words: Terms? = none,
   since: Moment? = none,
   deadline: Duration? = none,
   attempt: Duration? = none,
@@ -40,7 +41,7 @@ pub fn parse(input: [u8]) -> Query {
   // The order of these fields decides which missing line is reported.
   Query {
     depots: required(draft.depots, "depots"),
-    words: required(draft.words, "words"),
+    sought: Sought(required(draft.words, "words")),
     since: required(draft.since, "since"),
     deadline: required(draft.deadline, "deadline"),
     attempt: required(draft.attempt, "attempt"),
@@ -56,7 +57,7 @@ fn Draft.add(edit self, line: [u8]) -> Bool {
   (key, some(value)) = line.cut(' ') else return false
   match key {
     "depots" => set_once(edit @depots, parse_depots(value))
-    "words" => set_once(edit @words, parse_words(value))
+    "words" => set_once(edit @words, parse_terms(value))
     "since" => set_once(edit @since, syntax.parse_time(value))
     "deadline" => set_once(edit @deadline, parse_limit(value))
     "attempt" => set_once(edit @attempt, parse_limit(value))
@@ -81,10 +82,16 @@ fn parse_depots(value: [u8]) -> Depots? {
   Depots.of(names.keys())
 }
 
-fn parse_words(value: [u8]) -> Words? {
+fn parse_terms(value: [u8]) -> Terms? {
+  var terms = List<Term>()
+  for field in value.split(' ') { terms.push(try parse_term(field)) }
+  Terms.of(terms)
+}
+
+fn parse_term(field: [u8]) -> Term? {
   var words = List<Text>()
-  for field in value.split(' ') { words.push(try syntax.parse_word(field)) }
-  Words.of(words)
+  for name in field.split('/') { words.push(try syntax.parse_word(name)) }
+  Term.of(words)
 }
 
 fn parse_limit(value: [u8]) -> Duration? {

@@ -2,7 +2,7 @@ import ./syntax { MalformedLine }
 
 const required_lines: List<Text> = [
   "depots south north",
-  "words black Hat black",
+  "words black Hat/cap black",
   "since 2024-05-01T00:00",
   "deadline 60000",
   "attempt 1",
@@ -14,7 +14,7 @@ fn numbered(key: Str, count: Int) -> Text { "{key} {List.filled_by(count, i => "
 test "a claim's lines may come in any order, and `show` is optional" {
   expected = Query {
     depots: ["south", "north"],
-    words: ["black", "Hat", "black"],
+    sought: Sought([["black"], ["Hat", "cap"], ["black"]]),
     since: try syntax.parse_time("2024-05-01T00:00"),
     deadline: 60s,
     attempt: 1ms,
@@ -54,6 +54,12 @@ test "the first ill-formed line is reported ahead of any that's missing" {
     "words",
     "words a_b",
     "words hat\r",
+    "words a/",
+    "words /a",
+    "words /",
+    "words a//b",
+    "words a/b_c",
+    "words a / b",
     "since 2024-05-01T00:00 x",
     "deadline 0",
     "deadline 60001",
@@ -70,11 +76,20 @@ test "the first ill-formed line is reported ahead of any that's missing" {
   expect parse("\n{line}\nnonsense") fails MalformedLine { number: 2 }
 }
 
-test "a claim has at most 64 depots and 32 words" {
+test "a claim has at most 64 depots and 32 terms" {
   rest = required_lines[2..].join("\n")
   largest = parse("{numbered("depots", 64)}\n{numbered("words", 32)}\n{rest}")
-  expect largest.depots.size == 64 and largest.words.size == 32
+  expect largest.depots.size == 64 and largest.sought.terms.size == 32
 
   expect parse(numbered("depots", 65)) fails MalformedLine { number: 1 }
   expect parse("words" + " hat".repeat(33)) fails MalformedLine { number: 1 }
+}
+
+test "a term has at most 8 words as written, each of up to 40 characters" {
+  rest = "depots a\n{required_lines[2..].join("\n")}"
+  longest = List.filled(8, "a".repeat(40))
+  expect parse("words {longest.join("/")}\n{rest}").sought.terms[0] == longest
+
+  expect parse("words a" + "/a".repeat(8)) fails MalformedLine { number: 1 }
+  expect parse("words a/" + "a".repeat(41)) fails MalformedLine { number: 1 }
 }

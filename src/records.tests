@@ -24,6 +24,7 @@ test "one malformed record spoils the whole answer" {
     "A_2 2024-05-02T10:00 hat",
     "A-2 2023-02-29T10:00 hat",
     "A-2 2024-05-02T10:00 béret",
+    "A-2 2024-05-02T10:00 hat/cap",
   )
   expect tags_in([good, bad]) is none and tags_in([bad, good]) is none
 }

@@ -88,13 +88,13 @@ spec fn status_for(outcome: Outcome) -> Status {
 
 // There's one match for each record that scores, with that record's own score and fields.
 spec fn are_matches_of(matches: [Match], query: Query, depot: Str, valid: [Record]) -> Bool {
-  scoring = valid.filter(record => matching.score(query.words, query.since, record) is not none)
+  scoring = valid.filter(record => matching.score(query.sought, query.since, record) is not none)
   matches.size == scoring.size
     and every at, record in scoring { is_match_of(matches[at], query, depot, record) }
 }
 
 spec fn is_match_of(entry: Match, query: Query, depot: Str, record: Record) -> Bool {
-  matching.score(query.words, query.since, record) == entry.score
+  matching.score(query.sought, query.since, record) == entry.score
     and entry.time == record.time
     and entry.tag == record.tag
     and entry.depot == depot
@@ -130,7 +130,7 @@ fn examine(query: Query, depot: Str, outcome: Outcome) -> Findings {
 fn examine_answer(query: Query, depot: Str, answer: [List<u8>]) -> Findings {
   valid = records.parse_answer(answer) else return Findings { status: :malformed }
   matches = valid.filter_map(record => {
-    score = try matching.score(query.words, query.since, record)
+    score = try matching.score(query.sought, query.since, record)
     Match { score, time: record.time, tag: record.tag, depot, words: record.words.join(" ") }
   })
 
