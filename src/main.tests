@@ -174,6 +174,50 @@ test "a term finds an item by any of its names" with scenarios {
   expect_result(input, script, CommandResult { stdout: "{output}\n" })
 }
 
+test "an item has to have every needed term, and both lines score" with scenarios {
+  input = "depots north south\nwords black rucksack Rucksack/BAG\nneed bag/rucksack\n{usual_limits}"
+  script = """
+    reply north 0 answer
+    item N-1 2024-05-01T00:00 blue bag
+    item N-2 2024-05-02T09:00 black phone
+    item N-3 2024-04-30T23:59 black rucksack
+    item N-4 2024-05-03T09:00 black rucksack
+    reply south 50 answer
+    item S-1 2024-05-02T10:00 green rucksack
+    item S-2 2024-05-02T08:00 Black Bag
+    """
+
+  output = """
+    result complete 2/2 matches 4 shown 4
+    depot north complete tries 1 matches 2
+    depot south complete tries 1 matches 2
+    match 1 score 3 2024-05-03T09:00 N-4 north black rucksack
+    match 2 score 2 2024-05-02T08:00 S-2 south Black Bag
+    match 3 score 2 2024-05-02T10:00 S-1 south green rucksack
+    match 4 score 1 2024-05-01T00:00 N-1 north blue bag
+    """
+
+  expect_result(input, script, CommandResult { stdout: "{output}\n" })
+}
+
+test "with `need`, `words` may be left out" with scenarios {
+  input = "need keys/key fob\ndepots a\n{usual_limits}"
+  script = """
+    reply a 0 answer
+    item A-1 2024-05-02T08:00 keys
+    item A-2 2024-05-02T09:00 fob
+    item A-3 2024-05-02T10:00 car Key with FOB
+    """
+
+  output = """
+    result complete 1/1 matches 1 shown 1
+    depot a complete tries 1 matches 1
+    match 1 score 2 2024-05-02T10:00 A-3 a car Key with FOB
+    """
+
+  expect_result(input, script, CommandResult { stdout: "{output}\n" })
+}
+
 const valid_input =
   "depots a\nwords hat\nsince 2024-05-01T00:00\ndeadline 300\nattempt 300\ntries 1\n"
 

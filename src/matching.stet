@@ -5,8 +5,12 @@ import ./records { Record }
 pub type Term = List<Text> where 1 <= it.size <= 8
 
 // The claim's terms, as they were written. Repeats are found once, and not for every record.
-pub type Sought { pub readonly terms: List<Term>, distinct: List<Term> }
-  claim @distinct == first_mentions(@terms, @terms.size)
+pub type Sought {
+  pub readonly need: List<Term>,
+  pub readonly words: List<Term>,
+  distinct: List<Term>,
+}
+  claim @distinct == first_mentions(@need + @words, @need.size + @words.size)
 
 spec fn lower_case(c: u8) -> Int {
   if 'A' <= c <= 'Z' { Int(c) + 32 } else { Int(c) }
@@ -49,9 +53,17 @@ spec fn distinct_present(terms: [Term], record: Record) -> Int {
   range_list(0, terms.size).count(at => is_present(terms[at], record) and not is_repeat(terms, at))
 }
 
-pub fn Sought.new(take terms: List<Term>) -> Sought {
-  claim result.terms == old terms
+// R4: a record qualifies if it has a term, has every `need` term, and is recent enough.
+spec fn qualifies(sought: Sought, since: Moment, record: Record) -> Bool {
+  distinct_present(sought.need + sought.words, record) >= 1
+    and (every term in sought.need { is_present(term, record) })
+    and record.time >= since
+}
 
+pub fn Sought.new(need: [Term], words: [Term]) -> Sought {
+  claim result.need == need and result.words == words
+
+  terms = need + words
   var distinct = List<Term>()
   for at, term in terms {
     invariant distinct == first_mentions(terms, at)
@@ -59,7 +71,7 @@ pub fn Sought.new(take terms: List<Term>) -> Sought {
     if not terms[..at].any(earlier => has_same_words(term, earlier)) { distinct.push(term) }
   }
 
-  Sought { terms, distinct }
+  Sought { need, words, distinct }
 }
 
 fn has_same_words(a: Term, b: Term) -> Bool {
@@ -75,16 +87,20 @@ fn has_any(record: Record, words: [Text]) -> Bool {
 // Returns the record's score, or none if it doesn't qualify.
 pub fn score(sought: Sought, since: Moment, record: Record) -> Size? {
   // P1: there's a score exactly when the record qualifies by R4, and it's the count in R3.
-  claim (result is not none)
-    == (distinct_present(sought.terms, record) >= 1 and record.time >= since)
-  claim if result is some(points) { points == distinct_present(sought.terms, record) }
-
-  // A record that's recent enough is never overlooked, whichever name it uses for a term.
-  claim every term in sought.terms {
-    if record.time >= since and is_present(term, record) { result is not none }
+  claim (result is not none) == qualifies(sought, since, record)
+  claim if result is some(points) {
+    points == distinct_present(sought.need + sought.words, record)
   }
 
-  if record.time < since { return none }
+  // A record that's recent enough and lacks nothing that's needed is never overlooked, whichever
+  // name it uses for a term.
+  claim if record.time >= since and every term in sought.need { is_present(term, record) } {
+    every term in sought.need + sought.words {
+      if is_present(term, record) { result is not none }
+    }
+  }
+
+  if record.time < since or not sought.need.all(term => has_any(record, term)) { return none }
 
   points = sought.distinct.count(term => has_any(record, term))
   if points == 0 { none } else { points }

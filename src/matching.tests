@@ -6,10 +6,12 @@ fn terms_in(text: Str) -> List<Term> {
   })
 }
 
-fn score_line(words: Str, line: Str) -> Int? {
+fn score_line(words: Str, line: Str) -> Int? { score_with_need("", words, line) }
+
+fn score_with_need(need: Str, words: Str, line: Str) -> Int? {
   since = syntax.parse_time("2024-05-01T00:00") else panic("the time is valid")
   record = records.parse(line) else panic("the record is valid")
-  score(Sought(terms_in(words)), since, record)
+  score(Sought(terms_in(need), terms_in(words)), since, record)
 }
 
 test score_line {
@@ -32,4 +34,14 @@ test "terms are one exactly if they have the same set of words" {
   expect score_line("hat/cap CAP/Hat cap/hat/cap", line) == 1
   expect score_line("hat hat/HAT", line) == 1
   expect score_line(each("hat hat/cap", "hat/cap hat", "hat/cap hat/fez"), line) == 2
+}
+
+test score_with_need {
+  "bag/rucksack", "rucksack", "A 2024-05-02T10:00 rucksack" => 2
+  "bag/rucksack", "rucksack", "A 2024-05-02T10:00 bag"      => 1
+  "bag/rucksack", "Rucksack/BAG", "A 2024-05-02T10:00 bag"  => 1
+  "bag BAG", "", "A 2024-05-02T10:00 bag"                   => 1
+  "bag", "black", "A 2024-05-02T10:00 black phone"          => none
+  "bag strap", "black", "A 2024-05-02T10:00 black bag"      => none
+  "bag", "", "A 2024-04-30T23:59 bag"                       => none
 }

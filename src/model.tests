@@ -21,6 +21,7 @@ table Time | text: Str {
 type Hundreds = Int where 0 <= it <= 3
 type Words = List<Word> where 1 <= it.size <= 3
 type Terms = List<Words> where 1 <= it.size <= 3
+type Wanted = words(Terms) | need(Terms) | both(need: Terms, words: Terms)
 type Tag = Int where 0 <= it <= 11
 type Item { tag: Tag, time: Time, words: Words }
 type Items = List<Item> where it.size <= 4
@@ -33,7 +34,7 @@ type Small = Int where 1 <= it <= 5
 
 pub type Story {
   depots: Depots,
-  words: Terms,
+  wanted: Wanted,
   since: Time,
   deadline: Small,
   attempt: Hundreds,
@@ -54,6 +55,20 @@ fn delay_ms(delay: Delay) -> Int {
   delay.hundreds * 100 + if delay.is_round { 0 } else { 10 }
 }
 
+fn Story.need(self) -> List<Words> {
+  match @wanted {
+    :need(terms) | :both(terms, _) => terms
+    :words(_) => []
+  }
+}
+
+fn Story.words(self) -> List<Words> {
+  match @wanted {
+    :words(terms) | :both(_, terms) => terms
+    :need(_) => []
+  }
+}
+
 fn Story.deadline_ms(self) -> Int { @deadline * 200 }
 fn Story.attempt_ms(self) -> Int { (@attempt + 1) * 100 }
 
@@ -65,7 +80,9 @@ fn Story.cancel_ms(self) -> Int? {
 }
 
 pub fn Story.claim_text(self) -> Text {
-  var text = "depots {names[..@depots.size].join(" ")}\nwords {spelled_terms(@words)}\n"
+  var text = "depots {names[..@depots.size].join(" ")}\n"
+  if not @words().is_empty() { text.add("words {spelled_terms(@words())}\n") }
+  if not @need().is_empty() { text.add("need {spelled_terms(@need())}\n") }
   text.add("since {@since.text}\ndeadline {@deadline_ms()}\nattempt {@attempt_ms()}\n")
   text.add("tries {@tries}\n")
   if @show is some(cap) { text.add("show {cap}\n") }
@@ -138,8 +155,10 @@ fn Story.finish(self, replies: [Reply]) -> Finish {
 
 fn lowered(words: [Word]) -> Set<Text> { Set.of(words.map(word => word.text.lower_ascii())) }
 
+fn has_term(item: Item, term: [Word]) -> Bool { lowered(term).has_any(lowered(item.words)) }
+
 fn Story.score(self, item: Item) -> Int {
-  present = @words.filter(term => lowered(term).has_any(lowered(item.words)))
+  present = (@words() + @need()).filter(term => has_term(item, term))
   Set.of(present.map(term => lowered(term).keys().sorted())).size
 }
 
@@ -152,7 +171,9 @@ pub fn Story.expected(self) -> Expected {
     earlier = found.size
     for item in finish.items {
       score = @score(item)
-      if score >= 1 and item.time.text >= @since.text {
+      if score >= 1
+          and @need().all(term => has_term(item, term))
+          and item.time.text >= @since.text {
         found.push((-score, item.time.text, "T{item.tag}", names[at], spelled(item.words)))
       }
     }

@@ -27,6 +27,7 @@ pub type MissingLine { pub key: Text }
 type Draft {
   depots: Depots? = none,
   words: Terms? = none,
+  need: Terms? = none,
   since: Moment? = none,
   deadline: Duration? = none,
   attempt: Duration? = none,
@@ -41,7 +42,7 @@ pub fn parse(input: [u8]) -> Query {
   // The order of these fields decides which missing line is reported.
   Query {
     depots: required(draft.depots, "depots"),
-    sought: Sought(required(draft.words, "words")),
+    sought: draft.sought(),
     since: required(draft.since, "since"),
     deadline: required(draft.deadline, "deadline"),
     attempt: required(draft.attempt, "attempt"),
@@ -52,12 +53,18 @@ pub fn parse(input: [u8]) -> Query {
 
 fn required<T: Owned>(take value: T?, key: Str) -> T { value else fail MissingLine { key } }
 
+fn Draft.sought(self) -> Sought {
+  if @need is none and @words is none { fail MissingLine { key: "words" } }
+  Sought(need: @need else [], words: @words else [])
+}
+
 // Returns false if the line is unknown, repeated or ill-formed.
 fn Draft.add(edit self, line: [u8]) -> Bool {
   (key, some(value)) = line.cut(' ') else return false
   match key {
     "depots" => set_once(edit @depots, parse_depots(value))
     "words" => set_once(edit @words, parse_terms(value))
+    "need" => set_once(edit @need, parse_terms(value))
     "since" => set_once(edit @since, syntax.parse_time(value))
     "deadline" => set_once(edit @deadline, parse_limit(value))
     "attempt" => set_once(edit @attempt, parse_limit(value))

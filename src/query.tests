@@ -14,7 +14,7 @@ fn numbered(key: Str, count: Int) -> Text { "{key} {List.filled_by(count, i => "
 test "a claim's lines may come in any order, and `show` is optional" {
   expected = Query {
     depots: ["south", "north"],
-    sought: Sought([["black"], ["Hat", "cap"], ["black"]]),
+    sought: Sought(need: [], words: [["black"], ["Hat", "cap"], ["black"]]),
     since: try syntax.parse_time("2024-05-01T00:00"),
     deadline: 60s,
     attempt: 1ms,
@@ -34,10 +34,18 @@ test "the first missing line is named, in the spec's order" {
     and missing == key
 }
 
+test "`need` stands in for `words`, and for no other line" {
+  expect parse(required_lines.join("\n").replace("words", "need")).sought
+    == Sought(need: [["black"], ["Hat", "cap"], ["black"]], words: [])
+  expect parse("need hat") fails MissingLine { key: "depots" }
+  expect parse("need hat\ndepots a") fails MissingLine { key: "since" }
+}
+
 test "a repeated line is malformed" {
   repeated = required_lines[each(0..6)]
   expect parse("{required_lines.join("\n")}\n{repeated}") fails MalformedLine { number: 7 }
   expect parse("show 1\nshow 1") fails MalformedLine { number: 2 }
+  expect parse("need a\nneed b") fails MalformedLine { number: 2 }
 }
 
 test "the first ill-formed line is reported ahead of any that's missing" {
@@ -60,6 +68,11 @@ test "the first ill-formed line is reported ahead of any that's missing" {
     "words a//b",
     "words a/b_c",
     "words a / b",
+    "need",
+    "need ",
+    "need a/",
+    "need a//b",
+    "need a  b",
     "since 2024-05-01T00:00 x",
     "deadline 0",
     "deadline 60001",
@@ -79,16 +92,23 @@ test "the first ill-formed line is reported ahead of any that's missing" {
 test "a claim has at most 64 depots and 32 terms" {
   rest = required_lines[2..].join("\n")
   largest = parse("{numbered("depots", 64)}\n{numbered("words", 32)}\n{rest}")
-  expect largest.depots.size == 64 and largest.sought.terms.size == 32
+  expect largest.depots.size == 64 and largest.sought.words.size == 32
 
   expect parse(numbered("depots", 65)) fails MalformedLine { number: 1 }
   expect parse("words" + " hat".repeat(33)) fails MalformedLine { number: 1 }
 }
 
+test "`need` has its own 32 terms, counted as written" {
+  largest = parse("{numbered("need", 32)}\n{required_lines.join("\n")}")
+  expect largest.sought.need.size == 32 and largest.sought.words.size == 3
+
+  expect parse("need" + " hat".repeat(33)) fails MalformedLine { number: 1 }
+}
+
 test "a term has at most 8 words as written, each of up to 40 characters" {
   rest = "depots a\n{required_lines[2..].join("\n")}"
   longest = List.filled(8, "a".repeat(40))
-  expect parse("words {longest.join("/")}\n{rest}").sought.terms[0] == longest
+  expect parse("words {longest.join("/")}\n{rest}").sought.words[0] == longest
 
   expect parse("words a" + "/a".repeat(8)) fails MalformedLine { number: 1 }
   expect parse("words a/" + "a".repeat(41)) fails MalformedLine { number: 1 }
