@@ -1,4 +1,4 @@
-// Scores a record against the claim's terms (R3, R4).
+// Compares a record with the claim's terms and words (R3, R4).
 import ./records { Record }
 
 // The names that one thing goes by, such as umbrella and brolly.
@@ -31,7 +31,7 @@ spec fn is_same_term(a: [Text], b: [Text]) -> Bool {
 }
 
 // The record has at least one of the words.
-spec fn is_present(words: [Text], record: Record) -> Bool {
+pub spec fn is_present(words: [Text], record: Record) -> Bool {
   any word in words {
     any other in record.words { is_same_word(word, other) }
   }
@@ -80,7 +80,9 @@ fn has_same_words(a: Term, b: Term) -> Bool {
 
 fn has_word(term: Term, word: Str) -> Bool { term.any(other => word.equals_no_case_ascii(other)) }
 
-fn has_any(record: Record, words: [Text]) -> Bool {
+pub fn has_any(record: Record, words: [Text]) -> Bool {
+  claim result == is_present(words, record)
+
   words.any(word => record.words.any(other => word.equals_no_case_ascii(other)))
 }
 

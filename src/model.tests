@@ -10,6 +10,7 @@ table Word | text: Str {
   loud_hat | "HAT"
   hats     | "hats"
   red      | "Red"
+  torn     | "torn"
 }
 
 table Time | text: Str {
@@ -35,6 +36,7 @@ type Small = Int where 1 <= it <= 5
 pub type Story {
   depots: Depots,
   wanted: Wanted,
+  unwanted: Words?,
   since: Time,
   deadline: Small,
   attempt: Hundreds,
@@ -69,6 +71,12 @@ fn Story.words(self) -> List<Words> {
   }
 }
 
+// A word that's also in a term would have the claim refused, and leave no gather to compare.
+fn Story.without(self) -> List<Word> {
+  in_terms = lowered((@words() + @need()).flat_map(term => term))
+  (@unwanted else return []).filter(word => not in_terms.has(word.text.lower_ascii()))
+}
+
 fn Story.deadline_ms(self) -> Int { @deadline * 200 }
 fn Story.attempt_ms(self) -> Int { (@attempt + 1) * 100 }
 
@@ -83,6 +91,7 @@ pub fn Story.claim_text(self) -> Text {
   var text = "depots {names[..@depots.size].join(" ")}\n"
   if not @words().is_empty() { text.add("words {spelled_terms(@words())}\n") }
   if not @need().is_empty() { text.add("need {spelled_terms(@need())}\n") }
+  if not @without().is_empty() { text.add("without {spelled(@without())}\n") }
   text.add("since {@since.text}\ndeadline {@deadline_ms()}\nattempt {@attempt_ms()}\n")
   text.add("tries {@tries}\n")
   if @show is some(cap) { text.add("show {cap}\n") }
@@ -162,25 +171,31 @@ fn Story.score(self, item: Item) -> Int {
   Set.of(present.map(term => lowered(term).keys().sorted())).size
 }
 
+fn Story.qualifies(self, item: Item) -> Bool {
+  @score(item) >= 1 and @need().all(term => has_term(item, term)) and item.time.text >= @since.text
+}
+
+fn Story.line_end(self, excluded: Int) -> Text {
+  if @without().is_empty() { "\n" } else { " excluded {excluded}\n" }
+}
+
 pub data Expected { result: CommandResult, ends_at_ms: Int }
 
 pub fn Story.expected(self) -> Expected {
   var lines = "", found = List<(Int, Text, Text, Text, Text)>(), complete = 0, ends_at_ms = 0
+  var all_excluded = 0
   for at, replies in @depots {
     finish = @finish(replies)
-    earlier = found.size
-    for item in finish.items {
-      score = @score(item)
-      if score >= 1
-          and @need().all(term => has_term(item, term))
-          and item.time.text >= @since.text {
-        found.push((-score, item.time.text, "T{item.tag}", names[at], spelled(item.words)))
-      }
+    qualifying = finish.items.filter(item => @qualifies(item))
+    matches = qualifying.filter(item => not has_term(item, @without()))
+    for item in matches {
+      found.push((-@score(item), item.time.text, "T{item.tag}", names[at], spelled(item.words)))
     }
 
-    lines.add(
-      "depot {names[at]} {finish.status} tries {finish.calls} matches {found.size - earlier}\n"
-    )
+    excluded = qualifying.size - matches.size
+    all_excluded += excluded
+    lines.add("depot {names[at]} {finish.status} tries {finish.calls} matches {matches.size}")
+    lines.add(@line_end(excluded))
     if finish.status == "complete" { complete += 1 }
     ends_at_ms = max(ends_at_ms, finish.at_ms)
   }
@@ -197,7 +212,8 @@ pub fn Story.expected(self) -> Expected {
     else => ("complete", 0)
   }
 
-  stdout = "result {state} {ratio} matches {found.size} shown {shown}\n{lines}"
+  stdout =
+    "result {state} {ratio} matches {found.size} shown {shown}{@line_end(all_excluded)}{lines}"
   stderr = if exit_code == 0 { "" } else { "incomplete {ratio}\n" }
   Expected { result: CommandResult { exit_code, stdout, stderr }, ends_at_ms }
 }

@@ -3,17 +3,19 @@ import ./matching { Sought, Term }
 import ./syntax
 
 const max_depots = 64
-const max_terms = 32
+const max_per_line = 32
 const max_limit_ms = 60_000
 
 pub type Depots = List<Text> where 1 <= it.size <= max_depots
-type Terms = List<Term> where 1 <= it.size <= max_terms
+type Terms = List<Term> where 1 <= it.size <= max_per_line
+type Words = List<Text> where 1 <= it.size <= max_per_line
 pub type Tries = Int where 1 <= it <= 5
 pub type Cap = Int where 1 <= it <= 1000
 
 pub data Query {
   depots: Depots,
   sought: Sought,
+  without: List<Text>,  // This is empty exactly if there's no `without` line.
   since: Moment,
   deadline: Duration,
   attempt: Duration,
@@ -28,6 +30,7 @@ type Draft {
   depots: Depots? = none,
   words: Terms? = none,
   need: Terms? = none,
+  without: Words? = none,
   since: Moment? = none,
   deadline: Duration? = none,
   attempt: Duration? = none,
@@ -43,6 +46,7 @@ pub fn parse(input: [u8]) -> Query {
   Query {
     depots: required(draft.depots, "depots"),
     sought: draft.sought(),
+    without: draft.without else [],
     since: required(draft.since, "since"),
     deadline: required(draft.deadline, "deadline"),
     attempt: required(draft.attempt, "attempt"),
@@ -65,6 +69,7 @@ fn Draft.add(edit self, line: [u8]) -> Bool {
     "depots" => set_once(edit @depots, parse_depots(value))
     "words" => set_once(edit @words, parse_terms(value))
     "need" => set_once(edit @need, parse_terms(value))
+    "without" => set_once(edit @without, parse_without(value))
     "since" => set_once(edit @since, syntax.parse_time(value))
     "deadline" => set_once(edit @deadline, parse_limit(value))
     "attempt" => set_once(edit @attempt, parse_limit(value))
@@ -95,10 +100,13 @@ fn parse_terms(value: [u8]) -> Terms? {
   Terms.of(terms)
 }
 
-fn parse_term(field: [u8]) -> Term? {
+fn parse_term(field: [u8]) -> Term? { Term.of(try parse_words(field, '/')) }
+fn parse_without(value: [u8]) -> Words? { Words.of(try parse_words(value, ' ')) }
+
+fn parse_words(value: [u8], separator: u8) -> List<Text>? {
   var words = List<Text>()
-  for name in field.split('/') { words.push(try syntax.parse_word(name)) }
-  Term.of(words)
+  for field in value.split(separator) { words.push(try syntax.parse_word(field)) }
+  words
 }
 
 fn parse_limit(value: [u8]) -> Duration? {

@@ -11,10 +11,11 @@ const required_lines: List<Text> = [
 
 fn numbered(key: Str, count: Int) -> Text { "{key} {List.filled_by(count, i => "n{i}").join(" ")}" }
 
-test "a claim's lines may come in any order, and `show` is optional" {
+test "a claim's lines may come in any order, and `show` and `without` are optional" {
   expected = Query {
     depots: ["south", "north"],
     sought: Sought(need: [], words: [["black"], ["Hat", "cap"], ["black"]]),
+    without: [],
     since: try syntax.parse_time("2024-05-01T00:00"),
     deadline: 60s,
     attempt: 1ms,
@@ -25,6 +26,8 @@ test "a claim's lines may come in any order, and `show` is optional" {
   expect parse(required_lines.join("\n")) == expected
   expect parse("show 1000\n" + required_lines.reversed().join("\n\n") + "\n")
     == Query { ..expected, show: 1000 }
+  expect parse("without Torn red torn\n" + required_lines.join("\n"))
+    == Query { ..expected, without: ["Torn", "red", "torn"] }
 }
 
 test "the first missing line is named, in the spec's order" {
@@ -46,6 +49,7 @@ test "a repeated line is malformed" {
   expect parse("{required_lines.join("\n")}\n{repeated}") fails MalformedLine { number: 7 }
   expect parse("show 1\nshow 1") fails MalformedLine { number: 2 }
   expect parse("need a\nneed b") fails MalformedLine { number: 2 }
+  expect parse("without a\nwithout b") fails MalformedLine { number: 2 }
 }
 
 test "the first ill-formed line is reported ahead of any that's missing" {
@@ -73,6 +77,11 @@ test "the first ill-formed line is reported ahead of any that's missing" {
     "need a/",
     "need a//b",
     "need a  b",
+    "without",
+    "without ",
+    "without a/b",
+    "without a  b",
+    "without a_b",
     "since 2024-05-01T00:00 x",
     "deadline 0",
     "deadline 60001",
@@ -103,6 +112,12 @@ test "`need` has its own 32 terms, counted as written" {
   expect largest.sought.need.size == 32 and largest.sought.words.size == 3
 
   expect parse("need" + " hat".repeat(33)) fails MalformedLine { number: 1 }
+}
+
+test "`without` has its own 32 words, counted as written, and doesn't stand in for `words`" {
+  expect parse("{numbered("without", 32)}\n{required_lines.join("\n")}").without.size == 32
+  expect parse("without" + " hat".repeat(33)) fails MalformedLine { number: 1 }
+  expect parse("depots a\nwithout hat") fails MissingLine { key: "words" }
 }
 
 test "a term has at most 8 words as written, each of up to 40 characters" {

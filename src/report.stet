@@ -9,10 +9,18 @@ import ./status { Status, Summary }
 import ./syntax
 
 // `total` counts all the matches, and `shown` has those that are left after `show`.
-pub data Report { summary: Summary, depots: List<DepotLine>, total: Size, shown: List<Match> }
-pub data DepotLine { depot: Text, status: Status, calls: Int, matches: Size }
+// `excluded` is none if the claim has no `without`.
+pub data Report {
+  summary: Summary,
+  depots: List<DepotLine>,
+  total: Size,
+  excluded: Int?,
+  shown: List<Match>,
+}
 
-data Findings { status: Status, matches: List<Match> = [] }
+pub data DepotLine { depot: Text, status: Status, calls: Int, matches: Size, excluded: Size }
+
+data Findings { status: Status, matches: List<Match> = [], excluded: Size = 0 }
 
 pub spec fn has_valid_answer(search: Search) -> Bool {
   search.outcome is :answered(answer) and records.is_valid_answer(answer.value)
@@ -21,7 +29,7 @@ pub spec fn has_valid_answer(search: Search) -> Bool {
 pub fn report(query: Query, searches: [Search]) -> Report {
   require not searches.is_empty()
 
-  // Each search has one line, in order, with its own depot, status, calls and matches.
+  // Each search has one line, in order, with its own depot, status, calls and counts.
   claim result.depots.size == searches.size
   claim every at, search in searches {
     line = result.depots[at]
@@ -29,11 +37,16 @@ pub fn report(query: Query, searches: [Search]) -> Report {
       and line.status == status_for(search.outcome)
       and line.calls == search.calls
       and line.matches == examine(query, search.depot, search.outcome).matches.size
+      and line.excluded == examine(query, search.depot, search.outcome).excluded
   }
 
   // M is the sum of the Ks, and C, D and the state are those of the depots' lines.
   claim result.total == result.depots.sum(line => line.matches)
   claim result.summary == status.summarize(result.depots.map(line => line.status))
+
+  // Exactly when the claim has `without`, there's a total of the depots' excluded records.
+  claim (result.excluded is none) == query.without.is_empty()
+  claim if result.excluded is some(sum) { sum == result.depots.sum(line => line.excluded) }
 
   // What's shown is the ranking of all the depots' matches, cut off at `show`.
   claim result.shown == ranking.rank(
@@ -64,6 +77,7 @@ pub fn report(query: Query, searches: [Search]) -> Report {
       status: findings.status,
       calls: search.calls,
       matches: findings.matches.size,
+      excluded: findings.excluded,
     })
 
     matches.append(findings.matches)
@@ -71,7 +85,8 @@ pub fn report(query: Query, searches: [Search]) -> Report {
 
   summary = status.summarize(depots.map(line => line.status))
   total = matches.size
-  Report { summary, depots, total, shown: ranking.rank(matches, query.show) }
+  excluded = if query.without.is_empty() { none } else { depots.sum(line => line.excluded) }
+  Report { summary, depots, total, excluded, shown: ranking.rank(matches, query.show) }
 }
 
 // R2, R6 to R8: the status that a search's outcome earns.
@@ -86,11 +101,20 @@ spec fn status_for(outcome: Outcome) -> Status {
   }
 }
 
-// There's one match for each record that scores, with that record's own score and fields.
+spec fn qualifies(query: Query, record: Record) -> Bool {
+  matching.score(query.sought, query.since, record) is not none
+}
+
+spec fn is_ruled_out(query: Query, record: Record) -> Bool {
+  matching.is_present(query.without, record)
+}
+
+// There's one match for each record that qualifies and isn't ruled out, with that record's own
+// score and fields.
 spec fn are_matches_of(matches: [Match], query: Query, depot: Str, valid: [Record]) -> Bool {
-  scoring = valid.filter(record => matching.score(query.sought, query.since, record) is not none)
-  matches.size == scoring.size
-    and every at, record in scoring { is_match_of(matches[at], query, depot, record) }
+  kept = valid.filter(record => qualifies(query, record) and not is_ruled_out(query, record))
+  matches.size == kept.size
+    and every at, record in kept { is_match_of(matches[at], query, depot, record) }
 }
 
 spec fn is_match_of(entry: Match, query: Query, depot: Str, record: Record) -> Bool {
@@ -104,15 +128,18 @@ spec fn is_match_of(entry: Match, query: Query, depot: Str, record: Record) -> B
 fn examine(query: Query, depot: Str, outcome: Outcome) -> Findings {
   claim result.status == status_for(outcome)
 
-  // R4: a complete depot's matches are exactly its records that score.
+  // R4: a complete depot's matches are exactly its records that qualify and aren't ruled out. The
+  // others that qualify are counted as excluded.
   claim if result.status == :complete {
     outcome is :answered(answer)
       and records.parse_answer(answer.value) is some(valid)
       and are_matches_of(result.matches, query, depot, valid)
+      and result.excluded
+        == valid.count(record => qualifies(query, record) and is_ruled_out(query, record))
   }
 
-  // R10: only a complete depot contributes matches.
-  claim result.status == :complete or result.matches.is_empty()
+  // R10: only a complete depot has matches or excluded records.
+  claim result.status == :complete or (result.matches.is_empty() and result.excluded == 0)
 
   // A depot that didn't answer is never called complete.
   claim if result.status == :complete { outcome is :answered(_) }
@@ -129,19 +156,30 @@ fn examine(query: Query, depot: Str, outcome: Outcome) -> Findings {
 
 fn examine_answer(query: Query, depot: Str, answer: [List<u8>]) -> Findings {
   valid = records.parse_answer(answer) else return Findings { status: :malformed }
-  matches = valid.filter_map(record => {
-    score = try matching.score(query.sought, query.since, record)
-    Match { score, time: record.time, tag: record.tag, depot, words: record.words.join(" ") }
-  })
+  var matches = List<Match>(), excluded = 0
+  for record in valid {
+    score = matching.score(query.sought, query.since, record) else continue
+    if matching.has_any(record, query.without) {
+      excluded += 1
+    } else {
+      words = record.words.join(" ")
+      matches.push(Match { score, time: record.time, tag: record.tag, depot, words })
+    }
+  }
 
-  Findings { status: :complete, matches }
+  Findings { status: :complete, matches, excluded }
 }
 
 pub fn Report.text(self) -> Text {
   var text = "result {@summary.state.word} {@summary.complete}/{@summary.depots} "
-  text.add("matches {@total} shown {@shown.size}\n")
+  text.add("matches {@total} shown {@shown.size}")
+  if @excluded is some(count) { text.add(" excluded {count}") }
+  text.add("\n")
+
   for line in @depots {
-    text.add("depot {line.depot} {line.status.name} tries {line.calls} matches {line.matches}\n")
+    text.add("depot {line.depot} {line.status.name} tries {line.calls} matches {line.matches}")
+    if @excluded is not none { text.add(" excluded {line.excluded}") }
+    text.add("\n")
   }
 
   for index, entry in @shown { text.add(match_line(index + 1, entry)) }

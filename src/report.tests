@@ -43,3 +43,16 @@ test "every depot whose answer is missing is named, and contributes nothing" {
 
     """
 }
+
+test "a depot that isn't complete has excluded nothing" {
+  searches = [
+    answered("a", ["X 2024-05-02T10:00 torn hat", "broken"]),
+    Search {
+      depot: "b",
+      calls: 1,
+      outcome: each(:garbled, :failed, :timeout, :deadline, :cancelled),
+    },
+  ]
+  lines = report(asking("without torn"), searches).text().lines().map(line => "{line}")
+  expect lines.size == 3 and lines.all(line => line.ends_with(" excluded 0"))
+}
