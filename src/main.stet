@@ -4,7 +4,7 @@ import io
 import ./gather
 import ./outside { Outside }
 import ./player { Player, Script }
-import ./query { MissingLine, Query }
+import ./query { ConflictingWord, MissingLine, Query }
 import ./report
 import ./scenario { Scenario }
 import ./syntax { MalformedLine }
@@ -21,6 +21,7 @@ fn read_query() -> Query {
     message = match e {
       MalformedLine(line) => "malformed claim line {line.number}"
       MissingLine(line) => "missing {line.key}"
+      ConflictingWord(conflict) => "conflicting word {conflict.word}"
     }
 
     fail Refusal { message }

@@ -310,6 +310,17 @@ test "each refusal has its message, and the first that applies is given" with sc
   })
 }
 
+test "a conflict comes after a malformed or missing line, and before the scenario" with scenarios {
+  input = "depots a\nwithout torn CAP Red\nwords red\nneed hat/cap\n{usual_limits}"
+  malformed = "depots a\nwithout hat\nwords hat\nneed a/a/a/a/a/a/a/a/a\n{usual_limits}"
+  with_scenario(each("not a scenario line\n", "reply a 0 answer\n"), () => {
+    expect run_command("s.txt", input: input) == refused("conflicting word CAP")
+    expect run_command("absent.txt", input: input) == refused("conflicting word CAP")
+    expect run_command("s.txt", input: input.replace("tries 2\n", "")) == refused("missing tries")
+    expect run_command("s.txt", input: malformed) == refused("malformed claim line 4")
+  })
+}
+
 test "output that's lost doesn't pass for a result" with scenarios {
   with_scenario("reply a 100 answer", () => {
     process = start_command("s.txt", piped_input: valid_input)

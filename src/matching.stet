@@ -74,6 +74,16 @@ pub fn Sought.new(need: [Term], words: [Term]) -> Sought {
   Sought { need, words, distinct }
 }
 
+pub spec fn is_in_any_term(sought: Sought, word: [u8]) -> Bool {
+  any term in sought.need + sought.words { is_among(word, term) }
+}
+
+pub fn Sought.mentions(self, word: Str) -> Bool {
+  claim result == is_in_any_term(self, word)
+
+  @need.any(term => has_word(term, word)) or @words.any(term => has_word(term, word))
+}
+
 fn has_same_words(a: Term, b: Term) -> Bool {
   a.all(word => has_word(b, word)) and b.all(word => has_word(a, word))
 }

@@ -24,6 +24,7 @@ pub data Query {
 }
 
 pub type MissingLine { pub key: Text }
+pub type ConflictingWord { pub word: Text }
 
 // The lines that have been read so far.
 type Draft {
@@ -39,11 +40,16 @@ type Draft {
 }
 
 pub fn parse(input: [u8]) -> Query {
+  // A claim that's accepted never rules out a word that it seeks.
+  claim if succeeds {
+    every word in result.without { not matching.is_in_any_term(result.sought, word) }
+  }
+
   var draft = Draft {}
   syntax.each_line(input, line => draft.add(line))
 
   // The order of these fields decides which missing line is reported.
-  Query {
+  query = Query {
     depots: required(draft.depots, "depots"),
     sought: draft.sought(),
     without: draft.without else [],
@@ -53,6 +59,12 @@ pub fn parse(input: [u8]) -> Query {
     tries: required(draft.tries, "tries"),
     show: draft.show,
   }
+
+  if query.without.first_where(word => query.sought.mentions(word)) is some(word) {
+    fail ConflictingWord { word }
+  }
+
+  query
 }
 
 fn required<T: Owned>(take value: T?, key: Str) -> T { value else fail MissingLine { key } }

@@ -128,3 +128,11 @@ test "a term has at most 8 words as written, each of up to 40 characters" {
   expect parse("words a" + "/a".repeat(8)) fails MalformedLine { number: 1 }
   expect parse("words a/" + "a".repeat(41)) fails MalformedLine { number: 1 }
 }
+
+test "the first ruled-out word that's in any term is named, as `without` has it" {
+  lines = required_lines.join("\n") + "\nneed bag/Rucksack"
+  first = each("black", "hAT", "CAP", "Bag", "rucksack")
+  expect parse("without torn {first} BLACK\n{lines}") fails ConflictingWord { word }
+    and word == first
+  expect parse("without hats ha top-hat torn TORN\n{lines}") succeeds
+}
