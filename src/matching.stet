@@ -60,6 +60,36 @@ spec fn qualifies(sought: Sought, since: Moment, record: Record) -> Bool {
     and record.time >= since
 }
 
+proof fn same_terms_are_present_together(a: [Text], b: [Text], record: Record) {
+  claim if is_same_term(a, b) and is_present(a, record) { is_present(b, record) }
+}
+
+// Leaving out the repeats changes no score, and loses no term that the record has.
+proof fn first_mentions_score(terms: [Term], count: Int, record: Record) {
+  require 0 <= count <= terms.size
+
+  spec points = first_mentions(terms, count).count(term => is_present(term, record))
+  claim points
+    == range_list(0, count).count(at => is_present(terms[at], record) and not is_repeat(terms, at))
+  claim points > 0 or every at in 0..count { not is_present(terms[at], record) }
+
+  if count > 0 {
+    first_mentions_score(terms, count - 1, record)
+    spec last = terms[count - 1]
+    prove every earlier in 0..count - 1 {
+      if is_same_term(last, terms[earlier]) and is_present(last, record) {
+        is_present(terms[earlier], record)
+      }
+    } by {
+      same_terms_are_present_together(last, terms[earlier], record)
+    }
+
+    prove points
+      == first_mentions(terms, count - 1).count(term => is_present(term, record))
+        + Int(is_present(last, record) and not is_repeat(terms, count - 1))
+  }
+}
+
 pub fn Sought.new(need: [Term], words: [Term]) -> Sought {
   claim result.need == need and result.words == words
 
@@ -114,6 +144,11 @@ pub fn score(sought: Sought, since: Moment, record: Record) -> Size? {
 
   if record.time < since or not sought.need.all(term => has_any(record, term)) { return none }
 
+  proof first_mentions_score(
+    sought.need + sought.words,
+    sought.need.size + sought.words.size,
+    record,
+  )
   points = sought.distinct.count(term => has_any(record, term))
   if points == 0 { none } else { points }
 }

@@ -154,6 +154,43 @@ fn examine(query: Query, depot: Str, outcome: Outcome) -> Findings {
   }
 }
 
+// P7: nothing is ruled out unseen. `plain` is the same claim with no `without` line.
+pub proof fn without_only_removes(query: Query, plain: Query, depot: Str, outcome: Outcome) {
+  require plain == Query { ..query, without: [] }
+
+  spec before = examine(plain, depot, outcome)
+  spec after = examine(query, depot, outcome)
+  claim after.status == before.status
+  claim after.matches.size + after.excluded == before.matches.size
+  claim every entry in after.matches { before.matches.has(entry) }
+
+  if outcome is :answered(answer) and records.parse_answer(answer.value) is some(valid) {
+    kept_and_excluded_add_up(query, plain, valid)
+    spec kept = valid.filter(record => qualifies(query, record) and not is_ruled_out(query, record))
+    spec all = valid.filter(record => qualifies(plain, record) and not is_ruled_out(plain, record))
+    prove every record in kept { all.has(record) }
+    prove every record in all {
+      any entry in before.matches { is_match_of(entry, query, depot, record) }
+    }
+
+    prove every entry in after.matches {
+      any record in kept { is_match_of(entry, query, depot, record) }
+    }
+  }
+}
+
+proof fn kept_and_excluded_add_up(query: Query, plain: Query, valid: [Record]) {
+  require plain == Query { ..query, without: [] }
+
+  claim valid.count(record => qualifies(query, record) and not is_ruled_out(query, record))
+      + valid.count(record => qualifies(query, record) and is_ruled_out(query, record))
+    == valid.count(record => qualifies(plain, record) and not is_ruled_out(plain, record))
+
+  if valid.size > 0 {
+    kept_and_excluded_add_up(query, plain, valid[..valid.size - 1])
+  }
+}
+
 fn examine_answer(query: Query, depot: Str, answer: [List<u8>]) -> Findings {
   valid = records.parse_answer(answer) else return Findings { status: :malformed }
   var matches = List<Match>(), excluded = 0
