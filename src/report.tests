@@ -56,3 +56,34 @@ test "a depot that isn't complete has excluded nothing" {
   lines = report(asking("without torn"), searches).text().lines().map(line => "{line}")
   expect lines.size == 3 and lines.all(line => line.ends_with(" excluded 0"))
 }
+
+type Word = red | hat | cap | torn | wool
+type Words = List<Word> where 1 <= it.size <= 3
+type Day = Int where 1 <= it <= 2
+type Register = List<(Day, Words)> where it.size <= 9
+
+fn answered_from(depot: Str, register: Register) -> Search {
+  var items = List<Text>()
+  for at, (day, words) in register {
+    items.push("T{at} 2024-05-0{day}T10:00 {words.map(word => word.name).join(" ")}")
+  }
+
+  answered(depot, items.map(item => item[..]))
+}
+
+test "`without` only removes matches, counts each, and keeps the rest in order (P7)" (
+  registers: (Register, Register),
+  has_need: Bool,
+) {
+  searches = [answered_from("b", registers.0), answered_from("a", registers.1)]
+  need = if has_need { "need hat/cap" } else { "" }
+  before = report(asking(need), searches)
+  after = report(asking("{need}\nwithout TORN wool"), searches)
+
+  expect after.shown == before.shown.filter(
+    entry => not entry.words.words().any(word => word == "torn" or word == "wool")
+  )
+  expect after.depots.map(line => line.matches + line.excluded)
+    == before.depots.map(line => line.matches)
+  expect after.excluded == before.total - after.total
+}
