@@ -17,13 +17,23 @@ After a second, that prints this, and `incomplete 1/2` on standard error:
     depot south timeout tries 2 matches 0
     match 1 score 2 2024-05-02T10:00 N-1 north Black umbrella
 
+A claim can also say what else the thing is called, what it has to be, and what it isn't:
+
+    need umbrella/brolly
+    words black grey/silver
+    without broken
+
+That finds only umbrellas and brollies, and puts the black, grey or silver ones first. Broken ones are
+left out, and the result line and each depot line end with how many, as in `excluded 2`.
+
 It exits with 0 if every depot completed, 1 if some did, 3 if none did, and 2 if the input was refused.
 
 To use real depots, provide the port in src/outside.stet in place of src/player.stet.
 
 ## What's proved
-- A record gets a score exactly when it has one of the claim's words and came in at or after `since`.
-  The score is the number of different claim words that it has, ignoring case (P1).
+- A record qualifies exactly when it has one of the claim's terms, has every `need` term, and came in at
+  or after `since`. Its score is the number of different terms that it has, ignoring case, however many of
+  a term's names it has (P1). Reading the terms from the claim's lines is only tested.
 - The ranking is the matches in R5's order, cut off at `show`. None is invented or duplicated, and none
   that's cut off scores higher than one that's kept (P2).
 - The retry rule allows another call exactly after a failure or a timeout, while there are tries left
@@ -37,10 +47,17 @@ To use real depots, provide the port in src/outside.stet in place of src/player.
 - A depot that answered is `complete` exactly if every record is well formed and no tag repeats, and is
   otherwise `malformed`. One that didn't answer has the status that its search ended with. Which texts
   are valid times, and what time each means, is only tested.
-- A complete depot's matches are exactly its records that score, each with its own tag, time and words.
-  No other depot yields any.
-- The report has one entry for each depot, in the claim's order, with its status, calls and number of
-  matches. M is the sum of those numbers, and what's shown is the ranking of all the depots' matches.
+- A complete depot's matches are exactly its records that qualify and have no `without` word, each with
+  its own score, tag, time and words. The others that qualify are counted as excluded. No other depot has
+  any of either.
+- Adding `without` changes no depot's status, and only removes matches. The rest keep their scores, and
+  each depot's matches plus excluded equal its matches without that line (P7). That the two lists come
+  out in the same order is only tested.
+- A claim that's accepted has no `without` word in any term. That no other claim is refused as
+  conflicting, and which word is named, are only tested.
+- The report has one entry for each depot, in the claim's order, with its status, calls and numbers of
+  matches and excluded records. M is the sum of the matches. There's a sum of the excluded exactly if the
+  claim has `without`. What's shown is the ranking of all the depots' matches.
   Standard output is that report's text, but how the text spells the report is only tested.
 - After a gather, the exit code is 0 if every depot gave a valid answer, 3 if none did, and otherwise 1.
   It's 4 instead exactly if the output couldn't be written.
@@ -60,7 +77,8 @@ The proofs don't show that the program ends, or that it has enough memory.
 Generated gathers are compared with a plain model of the spec, on a simulated clock. Ties and stalls are
 tried there with the tasks in different orders. The scripts in test/ run the built program on the real
 clock, and with large answers. Everything is held in memory: 1.3 million records took about 2 seconds
-and 340 MB.
+and 340 MB. The time grows with the claim's words: with 544 of the longest, nearly all of which had to be
+tried on each record, it was 15 seconds and 680 MB.
 
 As it runs, the program's own code is denied every file but the scenario, which it can only read.
 NOTES.md says what Stet's runtime touches besides.
