@@ -1,11 +1,15 @@
 # Notes
 
 ## Open questions about the spec
-None.
+- Should `hide empty` hide a depot whose answer is missing? Its line ends in `matches 0` too, but nobody
+  knows that it has nothing, and rule 1 says that it's named. So it keeps its line.
+- Should `hide empty` hide a depot whose qualifying items were all ruled out, as in `matches 0 excluded 2`?
+  The ticket doesn't say. It keeps its line, by rule 8: otherwise adding `without` would make the depot
+  vanish, and staff couldn't tell where the ruled-out items are.
 
 ## Rules that must always hold
 1. A partial result never passes for a complete one. Every depot whose answer is missing is named,
-   and the exit code is 0 only if there's none.
+   even with `hide empty`, and the exit code is 0 only if there's none.
 2. An item is a match exactly when it qualifies and has no ruled-out word. It qualifies if it has one of
    my terms, has every `need` term, and came in at or after `since`. Its score is the number of my
    different terms that it has, so a term adds one at most, however many of its names the item has.
@@ -18,7 +22,10 @@ None.
 7. The same answers give the same output, whatever order they came in.
 8. Nothing is ruled out unseen. Adding a `without` line that's accepted only removes matches. The rest
    keep their scores and order, and each depot's matches plus excluded equal its matches without that
-   line.
+   line. A depot with an excluded item keeps its line, even with `hide empty`.
+9. `hide empty` only takes out depot lines. It adds nothing, and changes no other line, no count and no
+   exit code.
+10. A depot that has a match always keeps its line, even if `show` cuts all of its matches off the list.
 
 ## Other rules
 - If a call wins a tie with the cancellation, its answer or last failure stands, or its retry starts, is
