@@ -292,6 +292,153 @@ test "`without` shows its counts even if it excludes nothing" with scenarios {
   expect_result(input, script, CommandResult { stdout: "{output}\n" })
 }
 
+const hiding_limits = "since 2024-05-01T00:00\ndeadline 2000\nattempt 1000\ntries 2\n"
+
+const two_umbrellas = """
+  reply north 0 answer
+  item N-1 2024-05-02T10:00 black phone
+  reply south 0 answer
+  item S-1 2024-05-03T09:00 Black umbrella
+  reply east 0 answer
+  reply west 0 answer
+  item W-1 2024-05-02T08:00 red brolly
+  """
+
+test "`hide empty` leaves out the depots that have nothing, and still counts them" with scenarios {
+  input =
+    "depots west north south east\nneed umbrella/brolly\nwords black\nhide empty\n{hiding_limits}"
+  output = """
+    result complete 4/4 matches 2 shown 2
+    depot west complete tries 1 matches 1
+    depot south complete tries 1 matches 1
+    match 1 score 2 2024-05-03T09:00 S-1 south Black umbrella
+    match 2 score 1 2024-05-02T08:00 W-1 west red brolly
+    """
+
+  expect_result(input, two_umbrellas, CommandResult { stdout: "{output}\n" })
+}
+
+test "a depot isn't hidden because `show` cuts off its matches" with scenarios {
+  input = "hide empty\ndepots west north south east\nneed umbrella/brolly\nwords black\nshow 1\n{hiding_limits}"
+  output = """
+    result complete 4/4 matches 2 shown 1
+    depot west complete tries 1 matches 1
+    depot south complete tries 1 matches 1
+    match 1 score 2 2024-05-03T09:00 S-1 south Black umbrella
+    """
+
+  expect_result(input, two_umbrellas, CommandResult { stdout: "{output}\n" })
+}
+
+test "if every depot is hidden, the result line is the whole output" with scenarios {
+  input = "depots north south\nwords hat\n{hiding_limits}hide empty"
+  script = """
+    reply north 0 answer
+    reply south 0 answer
+    item S-1 2024-04-30T23:59 hat
+    item S-2 2024-05-02T10:00 scarf
+    """
+
+  expect_result(input, script, CommandResult { stdout: "result complete 2/2 matches 0 shown 0\n" })
+}
+
+test "an empty depot is hidden however many tries it took" with scenarios {
+  input = "depots north south\nwords hat\nhide empty\n{hiding_limits}"
+  script = """
+    reply north 0 fail
+    reply north 20 answer
+    reply south 0 fail
+    reply south 20 answer
+    item S-1 2024-05-01T00:00 wool hat
+    """
+
+  output = """
+    result complete 2/2 matches 1 shown 1
+    depot south complete tries 2 matches 1
+    match 1 score 1 2024-05-01T00:00 S-1 south wool hat
+    """
+
+  expect_result(input, script, CommandResult { stdout: "{output}\n" })
+}
+
+test "a ruled-out word on some other thing doesn't stop a depot being hidden" with scenarios {
+  input = "depots north south\nneed bag\nwithout torn\nhide empty\n{hiding_limits}"
+  script = """
+    reply north 0 answer
+    item N-1 2024-05-02T10:00 torn hat
+    reply south 0 answer
+    item S-1 2024-05-02T10:00 torn bag
+    item S-2 2024-05-04T10:00 blue bag
+    """
+
+  output = """
+    result complete 2/2 matches 1 shown 1 excluded 1
+    depot south complete tries 1 matches 1 excluded 1
+    match 1 score 1 2024-05-04T10:00 S-2 south blue bag
+    """
+
+  expect_result(input, script, CommandResult { stdout: "{output}\n" })
+}
+
+test "a depot with only excluded items isn't hidden" with scenarios {
+  input = "depots north south\nneed bag\nwithout torn\nhide empty\n{hiding_limits}"
+  script = """
+    reply north 0 answer
+    reply south 0 answer
+    item S-1 2024-05-02T10:00 torn bag
+    """
+
+  output = """
+    result complete 2/2 matches 0 shown 0 excluded 1
+    depot south complete tries 1 matches 0 excluded 1
+    """
+
+  expect_result(input, script, CommandResult { stdout: "{output}\n" })
+}
+
+test "a depot whose answer is missing isn't hidden" with scenarios {
+  (cancel, stopped) = each(("", "deadline"), ("cancel 1200", "cancelled"))
+  input = "depots a b c d e\nwords hat\nhide empty\n{hiding_limits}"
+  script = """
+    reply a 0 answer
+    reply b 0 answer
+    item broken
+    reply c 0 fail
+    reply c 0 fail
+    reply d 0 fail
+    reply d silent
+    reply e silent
+    {cancel}
+    """
+
+  output = """
+    result partial 1/5 matches 0 shown 0
+    depot b malformed tries 1 matches 0
+    depot c failed tries 2 matches 0
+    depot d timeout tries 2 matches 0
+    depot e {stopped} tries 2 matches 0
+    """
+
+  expect_result(input, script, CommandResult {
+    stdout: "{output}\n",
+    exit_code: 1,
+    stderr: "incomplete 1/5\n",
+  })
+}
+
+test "`hide empty` is written exactly so, and at most once" with scenarios {
+  (lines, number) = each(
+    ("depots north\nwords hat\nhide\n", 3),
+    ("depots north\nhide Empty\nwords hat\n", 2),
+    ("hide empty\ndepots north\nwords hat\n\nhide empty\n", 5),
+  )
+  expect_result(
+    "{lines}{hiding_limits}",
+    "reply north 0 answer\n",
+    refused("malformed claim line {number}"),
+  )
+}
+
 const valid_input =
   "depots a\nwords hat\nsince 2024-05-01T00:00\ndeadline 300\nattempt 300\ntries 1\n"
 

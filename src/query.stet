@@ -21,6 +21,7 @@ pub data Query {
   attempt: Duration,
   tries: Tries,
   show: Cap?,
+  hides_empty: Bool,
 }
 
 pub type MissingLine { pub key: Text }
@@ -37,6 +38,7 @@ type Draft {
   attempt: Duration? = none,
   tries: Tries? = none,
   show: Cap? = none,
+  hides_empty: Bool? = none,
 }
 
 pub fn parse(input: [u8]) -> Query {
@@ -58,6 +60,7 @@ pub fn parse(input: [u8]) -> Query {
     attempt: required(draft.attempt, "attempt"),
     tries: required(draft.tries, "tries"),
     show: draft.show,
+    hides_empty: draft.hides_empty else false,
   }
 
   if query.without.first_where(word => query.sought.mentions(word)) is some(word) {
@@ -87,6 +90,7 @@ fn Draft.add(edit self, line: [u8]) -> Bool {
     "attempt" => set_once(edit @attempt, parse_limit(value))
     "tries" => set_once(edit @tries, parse_tries(value))
     "show" => set_once(edit @show, parse_cap(value))
+    "hide" if value == "empty" => set_once(edit @hides_empty, true)
     else => false
   }
 }

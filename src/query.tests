@@ -11,7 +11,7 @@ const required_lines: List<Text> = [
 
 fn numbered(key: Str, count: Int) -> Text { "{key} {List.filled_by(count, i => "n{i}").join(" ")}" }
 
-test "a claim's lines may come in any order, and `show` and `without` are optional" {
+test "a claim's lines may come in any order, and `show`, `without` and `hide empty` are optional" {
   expected = Query {
     depots: ["south", "north"],
     sought: Sought(need: [], words: [["black"], ["Hat", "cap"], ["black"]]),
@@ -21,6 +21,7 @@ test "a claim's lines may come in any order, and `show` and `without` are option
     attempt: 1ms,
     tries: 5,
     show: none,
+    hides_empty: false,
   }
 
   expect parse(required_lines.join("\n")) == expected
@@ -28,6 +29,8 @@ test "a claim's lines may come in any order, and `show` and `without` are option
     == Query { ..expected, show: 1000 }
   expect parse("without Torn red torn\n" + required_lines.join("\n"))
     == Query { ..expected, without: ["Torn", "red", "torn"] }
+  expect parse("hide empty\n" + required_lines.join("\n"))
+    == Query { ..expected, hides_empty: true }
 }
 
 test "the first missing line is named, in the spec's order" {
@@ -50,6 +53,7 @@ test "a repeated line is malformed" {
   expect parse("show 1\nshow 1") fails MalformedLine { number: 2 }
   expect parse("need a\nneed b") fails MalformedLine { number: 2 }
   expect parse("without a\nwithout b") fails MalformedLine { number: 2 }
+  expect parse("hide empty\nhide empty") fails MalformedLine { number: 2 }
 }
 
 test "the first ill-formed line is reported ahead of any that's missing" {
@@ -93,6 +97,14 @@ test "the first ill-formed line is reported ahead of any that's missing" {
     "tries 01",
     "show 0",
     "show 1001",
+    "hide",
+    "hide ",
+    "Hide empty",
+    "hide Empty",
+    "hide  empty",
+    "hide empty ",
+    "hide empty\r",
+    "hide empty all",
     " ",
   )
   expect parse("\n{line}\nnonsense") fails MalformedLine { number: 2 }

@@ -8,17 +8,23 @@ import ./records { Record }
 import ./status { Status, Summary }
 import ./syntax
 
+// `depots` has every depot's line, and `listed` has those that are left after `hide empty`.
 // `total` counts all the matches, and `shown` has those that are left after `show`.
 // `excluded` is none if the claim has no `without`.
 pub data Report {
   summary: Summary,
   depots: List<DepotLine>,
+  listed: List<DepotLine>,
   total: Size,
   excluded: Int?,
   shown: List<Match>,
 }
 
 pub data DepotLine { depot: Text, status: Status, calls: Int, matches: Size, excluded: Size }
+
+// R11: a depot whose answer is missing may have the item, and so may one whose records were ruled
+// out, so neither is empty.
+fn DepotLine.is_empty(self) -> Bool { @status == :complete and @matches == 0 and @excluded == 0 }
 
 data Findings { status: Status, matches: List<Match> = [], excluded: Size = 0 }
 
@@ -84,9 +90,10 @@ pub fn report(query: Query, searches: [Search]) -> Report {
   }
 
   summary = status.summarize(depots.map(line => line.status))
+  listed = depots.filter(line => not (query.hides_empty and line.is_empty()))
   total = matches.size
   excluded = if query.without.is_empty() { none } else { depots.sum(line => line.excluded) }
-  Report { summary, depots, total, excluded, shown: ranking.rank(matches, query.show) }
+  Report { summary, depots, listed, total, excluded, shown: ranking.rank(matches, query.show) }
 }
 
 // R2, R6 to R8: the status that a search's outcome earns.
@@ -213,7 +220,7 @@ pub fn Report.text(self) -> Text {
   if @excluded is some(count) { text.add(" excluded {count}") }
   text.add("\n")
 
-  for line in @depots {
+  for line in @listed {
     text.add("depot {line.depot} {line.status.name} tries {line.calls} matches {line.matches}")
     if @excluded is not none { text.add(" excluded {line.excluded}") }
     text.add("\n")
