@@ -488,6 +488,23 @@ test "the whole output agrees with the model" (story: model.Story) with scenario
   })
 }
 
+test "`hide empty` only takes out the lines of empty depots (P8)" (story: model.Story)
+    with scenarios {
+  input = story.claim_text().replace("hide empty\n", "")
+  with_scenario(story.scenario_text(), () => {
+    sim.set_max_delay(0ms)
+    plain = run_command("s.txt", input: input)
+    kept = plain.stdout.lines().filter(line => not is_empty_depot_line(line))
+    expect run_command("s.txt", input: "{input}hide empty")
+      == CommandResult { ..plain, stdout: "{kept.join("\n")}\n" }
+  })
+}
+
+fn is_empty_depot_line(line: Str) -> Bool {
+  line.trim_suffix(" excluded 0").words().list()
+    is ["depot", _, "complete", "tries", _, "matches", "0"]
+}
+
 test "the order in which calls end doesn't change the output (P5)" with scenarios {
   input = "depots c a b\nwords hat\nsince 2024-05-01T00:00\ndeadline 60000\nattempt 60000\ntries 2"
   script = """

@@ -42,6 +42,7 @@ pub type Story {
   attempt: Hundreds,
   tries: Small,
   show: Small?,
+  hides_empty: Bool,
   cancel: Cancel?,
 }
 
@@ -95,6 +96,7 @@ pub fn Story.claim_text(self) -> Text {
   text.add("since {@since.text}\ndeadline {@deadline_ms()}\nattempt {@attempt_ms()}\n")
   text.add("tries {@tries}\n")
   if @show is some(cap) { text.add("show {cap}\n") }
+  if @hides_empty { text.add("hide empty\n") }
   text
 }
 
@@ -194,8 +196,12 @@ pub fn Story.expected(self) -> Expected {
 
     excluded = qualifying.size - matches.size
     all_excluded += excluded
-    lines.add("depot {names[at]} {finish.status} tries {finish.calls} matches {matches.size}")
-    lines.add(@line_end(excluded))
+    has_nothing = finish.status == "complete" and qualifying.is_empty()
+    if not (@hides_empty and has_nothing) {
+      lines.add("depot {names[at]} {finish.status} tries {finish.calls} matches {matches.size}")
+      lines.add(@line_end(excluded))
+    }
+
     if finish.status == "complete" { complete += 1 }
     ends_at_ms = max(ends_at_ms, finish.at_ms)
   }
