@@ -64,7 +64,7 @@ fn main() -> u8 {
   claim (result == 2) == (gather.gather never called)
   claim if result == 2 { io.write_stdout never called }
 
-  // What's printed is the report on that gather, with a line for each depot in the claim's order.
+  // What's printed is the report on that gather, which covers each depot in the claim's order.
   claim if result != 2 and result != 4 {
     any gather.gather(asked) returned searches {
       found = report.report(asked, searches)

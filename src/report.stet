@@ -46,6 +46,24 @@ pub fn report(query: Query, searches: [Search]) -> Report {
       and line.excluded == examine(query, search.depot, search.outcome).excluded
   }
 
+  // R11: `hide empty` leaves out exactly the complete depots with no match and no excluded record.
+  claim result.listed
+    == if query.hides_empty {
+      result.depots.filter(line => line.status != :complete or line.matches + line.excluded > 0)
+    } else {
+      result.depots
+    }
+
+  // P8: a depot is never left out if it has a match or an excluded record, or its answer is
+  // missing.
+  claim every line in result.depots {
+    if line.matches > 0 or line.excluded > 0 { result.listed.has(line) }
+  }
+
+  claim every at, search in searches {
+    has_valid_answer(search) or result.listed.has(result.depots[at])
+  }
+
   // M is the sum of the Ks, and C, D and the state are those of the depots' lines.
   claim result.total == result.depots.sum(line => line.matches)
   claim result.summary == status.summarize(result.depots.map(line => line.status))
@@ -94,6 +112,16 @@ pub fn report(query: Query, searches: [Search]) -> Report {
   total = matches.size
   excluded = if query.without.is_empty() { none } else { depots.sum(line => line.excluded) }
   Report { summary, depots, listed, total, excluded, shown: ranking.rank(matches, query.show) }
+}
+
+// P8: `hide empty` changes nothing in the report but which depots are listed. `plain` is the same
+// claim without that line.
+pub proof fn hiding_changes_nothing_else(query: Query, plain: Query, searches: [Search]) {
+  require plain == Query { ..query, hides_empty: false }, not searches.is_empty()
+
+  spec before = report(plain, searches)
+  spec after = report(query, searches)
+  claim after == Report { ..before, listed: after.listed }
 }
 
 // R2, R6 to R8: the status that a search's outcome earns.
