@@ -26,6 +26,10 @@ A claim can also say what else the thing is called, what it has to be, and what 
 That finds only umbrellas and brollies, and puts the black, grey or silver ones first. Broken ones are
 left out, and the result line and each depot line end with how many, as in `excluded 2`.
 
+The line `hide empty` leaves out the lines of the depots that answered and have nothing for the claim.
+They still count in the result line. A depot keeps its line if it has a match or an excluded record, or
+if its answer is missing, so some lines may still say `matches 0`.
+
 It exits with 0 if every depot completed, 1 if some did, 3 if none did, and 2 if the input was refused.
 
 To use real depots, provide the port in src/outside.stet in place of src/player.stet.
@@ -59,6 +63,11 @@ To use real depots, provide the port in src/outside.stet in place of src/player.
   matches and excluded records. M is the sum of the matches. There's a sum of the excluded exactly if the
   claim has `without`. What's shown is the ranking of all the depots' matches.
   Standard output is that report's text, but how the text spells the report is only tested.
+- The report lists every depot for printing, in order, except that `hide empty` leaves out exactly the
+  complete ones with no match and no excluded record. So a depot that has either, or whose answer is
+  missing, is always listed. From the same searches, `hide empty` changes nothing else in the report (P8).
+  Reading that line, that it doesn't affect the searches, and that the text has a line for just the listed
+  depots, are only tested.
 - After a gather, the exit code is 0 if every depot gave a valid answer, 3 if none did, and otherwise 1.
   It's 4 instead exactly if the output couldn't be written.
 - The depots are searched exactly if the claim and the scenario were both accepted, and not before.
