@@ -35,53 +35,57 @@ It exits with 0 if every depot completed, 1 if some did, 3 if none did, and 2 if
 To use real depots, provide the port in src/outside.stet in place of src/player.stet.
 
 ## What's proved
+The proofs start from the claim as it was read, and end at the report: the counts and lists that are to be
+printed. Reading the input, timing and turning the report into text are only tested (see below).
+
+Calling the depots, whatever the calls return:
+- The depots are searched only after the claim and the scenario have both been accepted, and then always.
+  Otherwise it exits with 2 and prints no result.
+- A claim that's accepted has no `without` word in any term.
+- Each depot is called from 1 to `tries` times, and its calls are counted correctly.
+- A depot is called again only after a failure or a timeout. After one of those it's always called again,
+  unless its tries are used up or its search has been stopped (P3). That only the claim's deadline or the
+  operator stops a search is only tested.
+- An answer that a call returned is never dropped.
+
+Finding the matches:
+- A depot that answered is `complete` if every record is well formed and no tag repeats, and otherwise
+  `malformed`. One that didn't answer is never `complete`, and has the status that its search ended with.
 - A record qualifies exactly when it has one of the claim's terms, has every `need` term, and came in at
-  or after `since`. Its score is the number of different terms that it has, ignoring case, however many of
-  a term's names it has (P1). Reading the terms from the claim's lines is only tested.
-- The ranking is the matches in R5's order, cut off at `show`. None is invented or duplicated, and none
-  that's cut off scores higher than one that's kept (P2).
-- The retry rule allows another call exactly after a failure or a timeout, while there are tries left
-  (P3).
-- The summary counts the complete depots and all depots, and its state is as R10 says (P4).
-- Each depot is searched once. Its search makes from 1 to `tries` calls, all to that depot, and counts
-  them correctly. It calls again only after a failure or a timeout. After one of those it stops only if its
-  tries are used up, or it has seen the deadline or a cancellation. An answer that a call returned is never
-  dropped. This holds whatever the calls return. When they return is only tested, as is that the deadline
-  and the time for a call are the ones in the claim.
-- A depot that answered is `complete` exactly if every record is well formed and no tag repeats, and is
-  otherwise `malformed`. One that didn't answer has the status that its search ended with. Which texts
-  are valid times, and what time each means, is only tested.
+  or after `since`. Its score is the number of different terms that it has, ignoring case. A term counts
+  once, however many of its names the record has (P1).
 - A complete depot's matches are exactly its records that qualify and have no `without` word, each with
   its own score, tag, time and words. The others that qualify are counted as excluded. No other depot has
-  any of either.
-- Adding `without` changes no depot's status, and only removes matches. The rest keep their scores, and
-  each depot's matches plus excluded equal its matches without that line (P7). That the two lists come
-  out in the same order is only tested.
-- A claim that's accepted has no `without` word in any term. That no other claim is refused as
-  conflicting, and which word is named, are only tested.
-- The report has one entry for each depot, in the claim's order, with its status, calls and numbers of
-  matches and excluded records. M is the sum of the matches. There's a sum of the excluded exactly if the
-  claim has `without`. What's shown is the ranking of all the depots' matches.
-  Standard output is that report's text, but how the text spells the report is only tested.
-- The report lists every depot for printing, in order, except that `hide empty` leaves out exactly the
-  complete ones with no match and no excluded record. So a depot that has either, or whose answer is
-  missing, is always listed. From the same searches, `hide empty` changes nothing else in the report (P8).
-  Reading that line, that it doesn't affect the searches, and that the text has a line for just the listed
-  depots, are only tested.
-- After a gather, the exit code is 0 if every depot gave a valid answer, 3 if none did, and otherwise 1.
-  It's 4 instead exactly if the output couldn't be written.
-- The depots are searched exactly if the claim and the scenario were both accepted, and not before.
-  Otherwise it exits with 2 and prints no result. Which inputs are accepted is only tested.
+  matches or excluded records.
+- Given the same answers, adding `without` changes no depot's status, and only removes matches. The rest
+  keep their scores, and each one that's removed is counted as excluded (P7). That the rest keep their
+  order is only tested.
+
+The report and the exit code:
+- The report has all the depots' matches in order, best first as R5 says, cut off at `show`. None is
+  invented or duplicated, and none that's cut off scores higher than one that's kept (P2).
+- It lists the depots in the claim's order, each with its status and its numbers of calls, matches and
+  excluded records. `hide empty` leaves out exactly the complete ones with no match and no excluded
+  record. Given the same searches, it changes nothing else in the report (P8).
+- Its totals of depots, complete depots and matches are right. It has the total of excluded records exactly
+  if the claim has `without`.
+- The result is `complete`, with exit 0, if every depot gave a valid answer. It's `none`, with exit 3, if
+  none did, and otherwise `partial`, with exit 1 (P4). The exit code is 4 instead exactly if the output
+  couldn't be written.
 
 The proofs don't show that the program ends, or that it has enough memory.
 
 ## What's only tested
-- Reading the claim and the scenario, and reading and printing times.
-- The spelling of the output, and the messages on standard error.
+- Reading the claim and the scenario: that good input is accepted and means what it says, and that bad
+  input is refused with the right message.
+- Which texts are valid times, and what time each means, in the claim and in records.
+- Printing. It's proved that the output is the text made from the report, but not that this text has the
+  report's lines, numbers and order. The messages on standard error are only tested too.
+- That `without` and `hide empty` don't affect the calls to the depots.
 - Playing the scenario.
-- All timing: when limits and the cancellation take effect, ties among them and with replies, stalls,
-  that the order of answers doesn't matter (P5), and that silent depots (P6) and large answers hold up
-  no other depot.
+- All timing: that the deadline and the time for a call are the claim's, when they and the cancellation
+  take effect, and what happens in a tie or when the machine stalls. Also that the order of answers doesn't
+  matter (P5), and that silent depots (P6) and large answers hold up no other depot.
 
 Generated gathers are compared with a plain model of the spec, on a simulated clock. Ties and stalls are
 tried there with the tasks in different orders. The scripts in test/ run the built program on the real
