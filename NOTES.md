@@ -1,11 +1,7 @@
 # Notes
 
 ## Open questions about the spec
-- Should `hide empty` hide a depot whose answer is missing? Its line ends in `matches 0` too, but nobody
-  knows that it has nothing, and rule 1 says that it's named. So it keeps its line.
-- Should `hide empty` hide a depot whose qualifying items were all ruled out, as in `matches 0 excluded 2`?
-  The ticket doesn't say. It keeps its line, by rule 8: otherwise adding `without` would make the depot
-  vanish, and staff couldn't tell where the ruled-out items are.
+None.
 
 ## Rules that must always hold
 1. A partial result never passes for a complete one. Every depot whose answer is missing is named,
@@ -26,6 +22,8 @@
 9. `hide empty` only takes out depot lines. It adds nothing, and changes no other line, no count and no
    exit code.
 10. A depot that has a match always keeps its line, even if `show` cuts all of its matches off the list.
+11. A `bad record` line points at the first bad record of that answer, and every depot with a bad record
+    in an answer that arrived in time gets exactly one.
 
 ## Other rules
 - If a call wins a tie with the cancellation, its answer or last failure stands, or its retry starts, is
@@ -44,4 +42,5 @@
   /proc and /sys, and asks the system for random bytes. A bad STET_MEMORY stops the program with the
   runtime's own message.
 - If standard input can't be read, it prints `unreadable claim` and exits with 2.
-- If the output can't be written, it prints `output lost: …` and exits with 4.
+- If the output can't be written, it prints `output lost: …` in place of any `incomplete C/D`, and exits
+  with 4. The `bad record` lines still follow, by rule 11.
