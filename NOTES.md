@@ -24,12 +24,11 @@ None.
 10. A depot that has a match always keeps its line, even if `show` cuts all of its matches off the list.
 11. A `bad record` line points at the first bad record of that answer, and every depot with a bad record
     in an answer that arrived in time gets exactly one.
+12. A long wait doesn't make a retry later.
 
 ## Other rules
 - If a call wins a tie with the cancellation, its answer or last failure stands, or its retry starts, is
   counted and is cancelled. Even with `cancel 0`, every depot's first call starts.
-- The system's timers may be late by a thousandth of the wait, which delays a retry. So with
-  `deadline 10003`, an instant answer after `reply a 10000 fail` may be too late.
 - No retry starts once the gather has ended. But if the machine pauses the program, a retry that was due
   before a cancellation may still start after it. It's counted, and cancelled at once.
 - Records are checked and ranked after the gather, so an answer that arrived in time counts however long

@@ -59,7 +59,10 @@ pub fn gather(query: Query) -> List<Search> uses Outside, Clock.monotonic, tasks
   searches = with FirstCalls = Countdown { left: query.depots.size } {
     tasks.cancel_when_with(
       edit was_cancelled,
-      () => tasks.map(query.depots, depot => search_depot(depot, query, started, deadline)),
+      () => tasks.cancel_when(
+        () => tasks.map(query.depots, depot => search_depot(depot, query, started, deadline)),
+        keep_timers_punctual,
+      ),
       (edit heard) => { heard = wait_for_cancellation(deadline) },
     )
   }
@@ -70,6 +73,13 @@ pub fn gather(query: Query) -> List<Search> uses Outside, Clock.monotonic, tasks
   } else {
     search
   })
+}
+
+// Linux lets a sleeping program oversleep by a thousandth of the time, and by five thousandths
+// under `nice`. The program only sleeps until its next timer, so this one keeps all the others
+// within half a millisecond, including a provider's. It runs until it's canceled.
+fn keep_timers_punctual() {
+  while tasks.sleep(100ms) is :woke {}
 }
 
 // Returns true when the operator cancels, or else false when the searches have ended. A

@@ -68,6 +68,23 @@ test "failures are retried, and a bad record spoils its depot" with scenarios {
   })
 }
 
+test "a retry after a long wait keeps its answer" with scenarios {
+  input = "depots a\nwords hat\nsince 2024-05-01T00:00\ndeadline 4500\nattempt 60000\ntries 2\n"
+  script = """
+    reply a 4000 fail
+    reply a 0 answer
+    item A 2024-05-02T10:00 hat
+    """
+
+  output = """
+    result complete 1/1 matches 1 shown 1
+    depot a complete tries 2 matches 1
+    match 1 score 1 2024-05-02T10:00 A a hat
+    """
+
+  expect_result(input, script, CommandResult { stdout: "{output}\n" })
+}
+
 test "equal limits give deadline" with scenarios {
   input = "depots a b\nwords hat\nsince 2024-05-01T00:00\ndeadline 600\nattempt 600\ntries 3\n"
   script = """
