@@ -5,7 +5,7 @@ import ./gather
 import ./outside { Outside }
 import ./player { Player, Script }
 import ./query { ConflictingWord, MissingLine, Query }
-import ./report
+import ./report { Report }
 import ./scenario { Scenario }
 import ./syntax { MalformedLine }
 
@@ -41,6 +41,16 @@ fn run() -> u8 {
   searches = with Script = read_scenario("{path}"), Outside = Player {} { gather.gather(asked) }
 
   found = report.report(asked, searches)
+  exit_code = print_result(found)
+  for line in found.depots {
+    if line.bad_record is some(place) { io.print_error("bad record {line.depot} {place}") }
+  }
+
+  exit_code
+}
+
+// Returns the exit code.
+fn print_result(found: Report) -> u8 {
   io.write_stdout(found.text()) catch e { return io.report(output_lost_code, "output lost: {e}") }
 
   summary = found.summary

@@ -64,7 +64,7 @@ test "failures are retried, and a bad record spoils its depot" with scenarios {
   expect_result(input, script, CommandResult {
     stdout: "{output}\n",
     exit_code: 1,
-    stderr: "incomplete 1/4\n",
+    stderr: "incomplete 1/4\nbad record d 2\n",
   })
 }
 
@@ -289,7 +289,7 @@ test "only a complete depot has excluded items" with scenarios {
   expect_result(input, script, CommandResult {
     stdout: "{output}\n",
     exit_code: 1,
-    stderr: "incomplete 1/4\n",
+    stderr: "incomplete 1/4\nbad record b 2\nbad record c 2\n",
   })
 }
 
@@ -309,7 +309,7 @@ test "`without` shows its counts even if it excludes nothing" with scenarios {
   expect_result(input, script, CommandResult { stdout: "{output}\n" })
 }
 
-const hiding_limits = "since 2024-05-01T00:00\ndeadline 2000\nattempt 1000\ntries 2\n"
+const longer_limits = "since 2024-05-01T00:00\ndeadline 2000\nattempt 1000\ntries 2\n"
 
 const two_umbrellas = """
   reply north 0 answer
@@ -323,7 +323,7 @@ const two_umbrellas = """
 
 test "`hide empty` leaves out the depots that have nothing, and still counts them" with scenarios {
   input =
-    "depots west north south east\nneed umbrella/brolly\nwords black\nhide empty\n{hiding_limits}"
+    "depots west north south east\nneed umbrella/brolly\nwords black\nhide empty\n{longer_limits}"
   output = """
     result complete 4/4 matches 2 shown 2
     depot west complete tries 1 matches 1
@@ -336,7 +336,7 @@ test "`hide empty` leaves out the depots that have nothing, and still counts the
 }
 
 test "a depot isn't hidden because `show` cuts off its matches" with scenarios {
-  input = "hide empty\ndepots west north south east\nneed umbrella/brolly\nwords black\nshow 1\n{hiding_limits}"
+  input = "hide empty\ndepots west north south east\nneed umbrella/brolly\nwords black\nshow 1\n{longer_limits}"
   output = """
     result complete 4/4 matches 2 shown 1
     depot west complete tries 1 matches 1
@@ -348,7 +348,7 @@ test "a depot isn't hidden because `show` cuts off its matches" with scenarios {
 }
 
 test "if every depot is hidden, the result line is the whole output" with scenarios {
-  input = "depots north south\nwords hat\n{hiding_limits}hide empty"
+  input = "depots north south\nwords hat\n{longer_limits}hide empty"
   script = """
     reply north 0 answer
     reply south 0 answer
@@ -360,7 +360,7 @@ test "if every depot is hidden, the result line is the whole output" with scenar
 }
 
 test "an empty depot is hidden however many tries it took" with scenarios {
-  input = "depots north south\nwords hat\nhide empty\n{hiding_limits}"
+  input = "depots north south\nwords hat\nhide empty\n{longer_limits}"
   script = """
     reply north 0 fail
     reply north 20 answer
@@ -379,7 +379,7 @@ test "an empty depot is hidden however many tries it took" with scenarios {
 }
 
 test "a ruled-out word on some other thing doesn't stop a depot being hidden" with scenarios {
-  input = "depots north south\nneed bag\nwithout torn\nhide empty\n{hiding_limits}"
+  input = "depots north south\nneed bag\nwithout torn\nhide empty\n{longer_limits}"
   script = """
     reply north 0 answer
     item N-1 2024-05-02T10:00 torn hat
@@ -398,7 +398,7 @@ test "a ruled-out word on some other thing doesn't stop a depot being hidden" wi
 }
 
 test "a depot with only excluded items isn't hidden" with scenarios {
-  input = "depots north south\nneed bag\nwithout torn\nhide empty\n{hiding_limits}"
+  input = "depots north south\nneed bag\nwithout torn\nhide empty\n{longer_limits}"
   script = """
     reply north 0 answer
     reply south 0 answer
@@ -415,7 +415,7 @@ test "a depot with only excluded items isn't hidden" with scenarios {
 
 test "a depot whose answer is missing isn't hidden" with scenarios {
   (cancel, stopped) = each(("", "deadline"), ("cancel 1200", "cancelled"))
-  input = "depots a b c d e\nwords hat\nhide empty\n{hiding_limits}"
+  input = "depots a b c d e\nwords hat\nhide empty\n{longer_limits}"
   script = """
     reply a 0 answer
     reply b 0 answer
@@ -439,7 +439,7 @@ test "a depot whose answer is missing isn't hidden" with scenarios {
   expect_result(input, script, CommandResult {
     stdout: "{output}\n",
     exit_code: 1,
-    stderr: "incomplete 1/5\n",
+    stderr: "incomplete 1/5\nbad record b 1\n",
   })
 }
 
@@ -450,10 +450,136 @@ test "`hide empty` is written exactly so, and at most once" with scenarios {
     ("hide empty\ndepots north\nwords hat\n\nhide empty\n", 5),
   )
   expect_result(
-    "{lines}{hiding_limits}",
+    "{lines}{longer_limits}",
     "reply north 0 answer\n",
     refused("malformed claim line {number}"),
   )
+}
+
+test "a bad record is named by its place, and its text isn't printed" with scenarios {
+  input = "depots north south\nwords hat\n{longer_limits}"
+  script = """
+    reply north 0 answer
+    item N-1 2024-05-02T10:00 red hat
+    item N-2 2024-05-02T10:00 café mug
+    item N-3 2024-05-02T10:00 wool hat
+    reply south 0 answer
+    item S-1 2024-05-02T10:00 hat
+    """
+
+  output = """
+    result partial 1/2 matches 1 shown 1
+    depot north malformed tries 1 matches 0
+    depot south complete tries 1 matches 1
+    match 1 score 1 2024-05-02T10:00 S-1 south hat
+    """
+
+  expect_result(input, script, CommandResult {
+    stdout: "{output}\n",
+    exit_code: 1,
+    stderr: "incomplete 1/2\nbad record north 2\n",
+  })
+}
+
+test "a repeated tag is a bad record, and only the first bad one is named" with scenarios {
+  input = "depots north\nwords hat\n{longer_limits}"
+  script = """
+    reply north 0 answer
+    item A 2024-05-02T10:00 hat
+    item a 2024-05-02T10:00 hat
+    item A 2024-05-02T10:00 scarf
+    item B yesterday hat
+    """
+
+  output = """
+    result none 0/1 matches 0 shown 0
+    depot north malformed tries 1 matches 0
+    """
+
+  expect_result(input, script, CommandResult {
+    stdout: "{output}\n",
+    exit_code: 3,
+    stderr: "incomplete 0/1\nbad record north 3\n",
+  })
+}
+
+test "empty lines and other replies don't count toward a bad record's place" with scenarios {
+  input = "depots north south\nwords hat\n{longer_limits}"
+  script = """
+    reply south 0 answer
+    item S-1 2024-05-02T10:00 scarf
+    item S-2 2024-05-02T10:00 glove
+    reply north 0 fail
+    reply north 0 answer
+
+    item N-1 2024-05-02T10:00 hat
+
+
+    item{" "}
+    item N-1 2024-05-02T10:00 hat
+    """
+
+  output = """
+    result partial 1/2 matches 0 shown 0
+    depot north malformed tries 2 matches 0
+    depot south complete tries 1 matches 0
+    """
+
+  expect_result(input, script, CommandResult {
+    stdout: "{output}\n",
+    exit_code: 1,
+    stderr: "incomplete 1/2\nbad record north 2\n",
+  })
+}
+
+test "bad records are named in the claim's order" with scenarios {
+  input = "depots west mid east\nneed hat/cap\nwithout torn\nhide empty\n{longer_limits}"
+  script = """
+    reply east 0 answer
+    item E-1 2023-02-29T10:00 hat
+    reply mid 0 answer
+    reply west 200 answer
+    item W-1 2024-05-02T10:00 torn cap
+    item W-2 2024-05-02T10:00 hat
+    item W-3 2024-05-02T10:00 hat/cap
+    """
+
+  output = """
+    result partial 1/3 matches 0 shown 0 excluded 0
+    depot west malformed tries 1 matches 0 excluded 0
+    depot east malformed tries 1 matches 0 excluded 0
+    """
+
+  expect_result(input, script, CommandResult {
+    stdout: "{output}\n",
+    exit_code: 1,
+    stderr: "incomplete 1/3\nbad record west 3\nbad record east 1\n",
+  })
+}
+
+test "an answer that's late or wasn't asked for has no bad record" with scenarios {
+  input =
+    "depots late north\nwords hat\nsince 2024-05-01T00:00\ndeadline 2000\nattempt 300\ntries 1\n"
+  script = """
+    reply late 900 answer
+    item bad
+    reply other 0 answer
+    item bad
+    reply north 0 answer
+    item N-1 2024-05-02T10:00
+    """
+
+  output = """
+    result none 0/2 matches 0 shown 0
+    depot late timeout tries 1 matches 0
+    depot north malformed tries 1 matches 0
+    """
+
+  expect_result(input, script, CommandResult {
+    stdout: "{output}\n",
+    exit_code: 3,
+    stderr: "incomplete 0/2\nbad record north 1\n",
+  })
 }
 
 const valid_input =
@@ -490,6 +616,16 @@ test "output that's lost doesn't pass for a result" with scenarios {
     process = start_command("s.txt", piped_input: valid_input)
     process.close_output()
     expect process.wait_for_exit(1s) == 4 and process.stderr().starts_with("output lost")
+  })
+}
+
+test "a bad record is named even if the output is lost" with scenarios {
+  with_scenario("reply a 100 answer\nitem broken", () => {
+    process = start_command("s.txt", piped_input: valid_input)
+    process.close_output()
+    expect process.wait_for_exit(1s) == 4
+    expect process.stderr().lines()[..] is [first, "bad record a 1"]
+      and first.starts_with("output lost")
   })
 }
 

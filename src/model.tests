@@ -27,7 +27,13 @@ type Tag = Int where 0 <= it <= 11
 type Item { tag: Tag, time: Time, words: Words }
 type Items = List<Item> where it.size <= 4
 type Delay { hundreds: Hundreds, is_round: Bool }
-type Reply = answer(Delay, Items) | broken_answer(Delay) | failure(Delay) | silent
+
+type Reply =
+  | answer(Delay, Items)
+  | broken_answer(Delay, before: Items, after: Items)
+  | failure(Delay)
+  | silent
+
 type Replies = List<Reply> where it.size <= 5
 type Depots = List<Replies> where 1 <= it.size <= 3
 type Cancel = after(Hundreds) | at_deadline
@@ -112,17 +118,34 @@ pub fn Story.scenario_text(self) -> Text {
 
 fn reply_text(reply: Reply) -> Text {
   match reply {
-    :answer(delay, items) => {
-      lines = items.map(item => "item T{item.tag} {item.time.text} {spelled(item.words)}\n")
-      "{delay_ms(delay)} answer\n{lines.join("")}"
-    }
-    :broken_answer(delay) => "{delay_ms(delay)} answer\nitem T 2024-03-01T00:00 hat\nitem "
+    :answer(delay, items) => "{delay_ms(delay)} answer\n{item_lines(items)}"
+    :broken_answer(delay, before, after) =>
+      "{delay_ms(delay)} answer\n{item_lines(before)}\nitem \n{item_lines(after)}"
     :failure(delay) => "{delay_ms(delay)} fail"
     :silent => "silent"
   }
 }
 
-type Finish { status: Text, calls: Int, at_ms: Int, items: List<Item> = [] }
+fn item_lines(items: [Item]) -> Text {
+  items.map(item => "item T{item.tag} {item.time.text} {spelled(item.words)}\n").join("")
+}
+
+// The place, counted from 1, of the first item that repeats an earlier one's tag.
+fn first_repeat(items: [Item]) -> Int? {
+  for at, item in items {
+    if items[..at].any(earlier => earlier.tag == item.tag) { return at + 1 }
+  }
+
+  none
+}
+
+type Finish {
+  status: Text,
+  calls: Int,
+  at_ms: Int,
+  items: List<Item> = [],
+  bad_record: Int? = none,
+}
 
 // How one call ends if the gather goes on, with `at_ms` counted from the call's start.
 fn Story.play(self, reply: Reply, calls: Int) -> Finish {
@@ -134,10 +157,11 @@ fn Story.play(self, reply: Reply, calls: Int) -> Finish {
       at_ms: delay_ms(delay),
       items,
     }
-    :answer(delay, _) | :broken_answer(delay) => Finish {
+    :answer(delay, items) | :broken_answer(delay, items, _) => Finish {
       status: "malformed",
       calls,
       at_ms: delay_ms(delay),
+      bad_record: first_repeat(items) else (items.size + 1),
     }
     :failure(delay) => Finish { status: "failed", calls, at_ms: delay_ms(delay) }
     :silent => timeout
@@ -185,7 +209,7 @@ pub data Expected { result: CommandResult, ends_at_ms: Int }
 
 pub fn Story.expected(self) -> Expected {
   var lines = "", found = List<(Int, Text, Text, Text, Text)>(), complete = 0, ends_at_ms = 0
-  var all_excluded = 0
+  var all_excluded = 0, bad_records = ""
   for at, replies in @depots {
     finish = @finish(replies)
     qualifying = finish.items.filter(item => @qualifies(item))
@@ -202,6 +226,7 @@ pub fn Story.expected(self) -> Expected {
       lines.add(@line_end(excluded))
     }
 
+    if finish.bad_record is some(place) { bad_records.add("bad record {names[at]} {place}\n") }
     if finish.status == "complete" { complete += 1 }
     ends_at_ms = max(ends_at_ms, finish.at_ms)
   }
@@ -220,6 +245,6 @@ pub fn Story.expected(self) -> Expected {
 
   stdout =
     "result {state} {ratio} matches {found.size} shown {shown}{@line_end(all_excluded)}{lines}"
-  stderr = if exit_code == 0 { "" } else { "incomplete {ratio}\n" }
+  stderr = if exit_code == 0 { "" } else { "incomplete {ratio}\n{bad_records}" }
   Expected { result: CommandResult { exit_code, stdout, stderr }, ends_at_ms }
 }

@@ -4,6 +4,9 @@ import ./syntax
 // The texts are borrowed from the answer.
 pub data Record { tag: Str, time: Moment, words: List<Str> }
 
+// An answer's records, or else the place of its first bad one, counted from 1.
+pub type Reading = valid(List<Record>) | bad_record(Int)
+
 // R2: a record is `TAG TIME WORD...`, with at least one word.
 pub spec fn is_record(line: [u8]) -> Bool {
   fields = line.parts(' ')
@@ -31,6 +34,18 @@ pub spec fn is_valid_answer(lines: [List<u8>]) -> Bool {
   }
 }
 
+// R12: a record is bad if it's malformed, or repeats an earlier record's tag.
+spec fn is_bad(lines: [List<u8>], at: Int) -> Bool {
+  0 <= at < lines.size
+    and (not is_record(lines[at])
+      or any earlier in 0..at { tag_of(lines[earlier]) == tag_of(lines[at]) })
+}
+
+// `place` counts from 1.
+pub spec fn is_first_bad(lines: [List<u8>], place: Int) -> Bool {
+  is_bad(lines, place - 1) and every earlier in 0..place - 1 { not is_bad(lines, earlier) }
+}
+
 pub fn parse(line: [u8]) -> Record? {
   claim (result is not none) == is_record(line)
   claim if result is some(record) { is_read_from(record, line) }
@@ -43,19 +58,21 @@ pub fn parse(line: [u8]) -> Record? {
   Record { tag: try syntax.parse_tag(fields[0]), time: try syntax.parse_time(fields[1]), words }
 }
 
-// Returns none if any record is malformed or a tag repeats, since the rest can't be trusted then.
-pub fn parse_answer(lines: [List<u8>]) -> List<Record>? {
-  claim (result is not none) == is_valid_answer(lines)
-  claim if result is some(all) {
+// One bad record spoils the whole answer, since the rest can't be trusted then.
+pub fn parse_answer(lines: [List<u8>]) -> Reading {
+  claim (result is :valid(_)) == is_valid_answer(lines)
+  claim if result is :valid(all) {
     all.size == lines.size and every at, record in all { is_read_from(record, lines[at]) }
   }
 
+  claim if result is :bad_record(place) { is_first_bad(lines, place) }
+
   var records = List<Record>(), tags = Set<Text>()
-  for line in lines {
-    record = try parse(line)
-    if not tags.add(record.tag) { return none }
+  for index, line in lines {
+    record = parse(line) else return :bad_record(index + 1)
+    if not tags.add(record.tag) { return :bad_record(index + 1) }
     records.push(record)
   }
 
-  records
+  :valid(records)
 }

@@ -1,6 +1,12 @@
 fn tags_in(lines: [Str]) -> List<Text>? {
   answer = lines.map(line => copy line.bytes)
-  (try parse_answer(answer)).map(record => "{record.tag}")
+  :valid(valid) = parse_answer(answer) else return none
+  valid.map(record => "{record.tag}")
+}
+
+fn first_bad_in(lines: [Str]) -> Int? {
+  answer = lines.map(line => copy line.bytes)
+  if parse_answer(answer) is :bad_record(place) { place } else { none }
 }
 
 test "a record keeps its words as they were written" {
@@ -27,9 +33,17 @@ test "one malformed record spoils the whole answer" {
     "A-2 2024-05-02T10:00 hat/cap",
   )
   expect tags_in([good, bad]) is none and tags_in([bad, good]) is none
+  expect first_bad_in([good, bad]) == 2 and first_bad_in([bad, good, bad]) == 1
 }
 
 test "a tag can't repeat in one answer, though its case counts" {
   expect tags_in(["A 2024-05-02T10:00 hat", "A 2024-05-03T10:00 cap"]) is none
   expect tags_in(["A 2024-05-02T10:00 hat", "a 2024-05-02T10:00 hat"]) == ["A", "a"]
+}
+
+test "the first bad record is named, whether it's malformed or a repeat" {
+  (a, b) = ("A 2024-05-02T10:00 hat", "B 2024-05-02T10:00 hat")
+  expect first_bad_in([a, b, a, "broken"]) == 3
+  expect first_bad_in([a, "broken", b, a]) == 2
+  expect first_bad_in([a, b]) is none
 }

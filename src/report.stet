@@ -20,13 +20,26 @@ pub data Report {
   shown: List<Match>,
 }
 
-pub data DepotLine { depot: Text, status: Status, calls: Int, matches: Size, excluded: Size }
+// `bad_record` is the place of the first bad record in the depot's answer, if there's one.
+pub data DepotLine {
+  depot: Text,
+  status: Status,
+  calls: Int,
+  matches: Size,
+  excluded: Size,
+  bad_record: Int?,
+}
 
 // R11: a depot whose answer is missing may have the item, and so may one whose records were ruled
 // out, so neither is empty.
 fn DepotLine.is_empty(self) -> Bool { @status == :complete and @matches == 0 and @excluded == 0 }
 
-data Findings { status: Status, matches: List<Match> = [], excluded: Size = 0 }
+data Findings {
+  status: Status,
+  matches: List<Match> = [],
+  excluded: Size = 0,
+  bad_record: Int? = none,
+}
 
 pub spec fn has_valid_answer(search: Search) -> Bool {
   search.outcome is :answered(answer) and records.is_valid_answer(answer.value)
@@ -45,6 +58,14 @@ pub fn report(query: Query, searches: [Search]) -> Report {
       and line.matches == examine(query, search.depot, search.outcome).matches.size
       and line.excluded == examine(query, search.depot, search.outcome).excluded
   }
+
+  // P9: a depot's line has the place of its answer's first bad record, exactly if there's one.
+  claim every at, search in searches {
+    is_bad_record_of(result.depots[at].bad_record, search.outcome)
+  }
+
+  // Staff are never sent to mend a register that gave a valid answer, or none at all.
+  claim every line in result.depots { line.bad_record is none or line.status == :malformed }
 
   // R11: `hide empty` leaves out exactly the complete depots with no match and no excluded record.
   claim result.listed
@@ -102,6 +123,7 @@ pub fn report(query: Query, searches: [Search]) -> Report {
       calls: search.calls,
       matches: findings.matches.size,
       excluded: findings.excluded,
+      bad_record: findings.bad_record,
     })
 
     matches.append(findings.matches)
@@ -136,6 +158,15 @@ spec fn status_for(outcome: Outcome) -> Status {
   }
 }
 
+// R12: only an answer has a bad record, and every answer that isn't valid has a first one.
+spec fn is_bad_record_of(bad_record: Int?, outcome: Outcome) -> Bool {
+  if outcome is :answered(answer) and not records.is_valid_answer(answer.value) {
+    bad_record is some(place) and records.is_first_bad(answer.value, place)
+  } else {
+    bad_record is none
+  }
+}
+
 spec fn qualifies(query: Query, record: Record) -> Bool {
   matching.score(query.sought, query.since, record) is not none
 }
@@ -162,12 +193,13 @@ spec fn is_match_of(entry: Match, query: Query, depot: Str, record: Record) -> B
 
 fn examine(query: Query, depot: Str, outcome: Outcome) -> Findings {
   claim result.status == status_for(outcome)
+  claim is_bad_record_of(result.bad_record, outcome)
 
   // R4: a complete depot's matches are exactly its records that qualify and aren't ruled out. The
   // others that qualify are counted as excluded.
   claim if result.status == :complete {
     outcome is :answered(answer)
-      and records.parse_answer(answer.value) is some(valid)
+      and records.parse_answer(answer.value) is :valid(valid)
       and are_matches_of(result.matches, query, depot, valid)
       and result.excluded
         == valid.count(record => qualifies(query, record) and is_ruled_out(query, record))
@@ -199,7 +231,7 @@ pub proof fn without_only_removes(query: Query, plain: Query, depot: Str, outcom
   claim after.matches.size + after.excluded == before.matches.size
   claim every entry in after.matches { before.matches.has(entry) }
 
-  if outcome is :answered(answer) and records.parse_answer(answer.value) is some(valid) {
+  if outcome is :answered(answer) and records.parse_answer(answer.value) is :valid(valid) {
     kept_and_excluded_add_up(query, plain, valid)
     spec kept = valid.filter(record => qualifies(query, record) and not is_ruled_out(query, record))
     spec all = valid.filter(record => qualifies(plain, record) and not is_ruled_out(plain, record))
@@ -227,7 +259,13 @@ proof fn kept_and_excluded_add_up(query: Query, plain: Query, valid: [Record]) {
 }
 
 fn examine_answer(query: Query, depot: Str, answer: [List<u8>]) -> Findings {
-  valid = records.parse_answer(answer) else return Findings { status: :malformed }
+  match records.parse_answer(answer) {
+    :valid(valid) => find_matches(query, depot, valid)
+    :bad_record(place) => Findings { status: :malformed, bad_record: place }
+  }
+}
+
+fn find_matches(query: Query, depot: Str, valid: [Record]) -> Findings {
   var matches = List<Match>(), excluded = 0
   for record in valid {
     score = matching.score(query.sought, query.since, record) else continue

@@ -44,6 +44,19 @@ test "every depot whose answer is missing is named, and contributes nothing" {
     """
 }
 
+test "only a depot whose answer could be read has a bad record" {
+  searches = [
+    answered("a", ["X 2024-05-02T10:00 hat", "broken"]),
+    answered("b", ["X 2024-05-02T10:00 hat"]),
+    Search {
+      depot: "c",
+      calls: 1,
+      outcome: each(:garbled, :failed, :timeout, :deadline, :cancelled),
+    },
+  ]
+  expect report(asking(""), searches).depots.map(line => line.bad_record) == [2, none, none]
+}
+
 test "a depot that isn't complete has excluded nothing" {
   searches = [
     answered("a", ["X 2024-05-02T10:00 torn hat", "broken"]),

@@ -38,5 +38,6 @@ expected = [
 result = subprocess.run(
     [os.environ["PROGRAM"], "scenario"], input=claim, capture_output=True, text=True, timeout=120
 )
-assert (result.returncode, result.stderr) == (1, "incomplete 48/64\n"), result.stderr
+bad_records = "".join(f"bad record {depot} 3001\n" for depot in depots[3::4])
+assert (result.returncode, result.stderr) == (1, f"incomplete 48/64\n{bad_records}"), result.stderr
 assert result.stdout == "\n".join(expected) + "\n", result.stdout[:2000]
