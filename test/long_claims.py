@@ -3,6 +3,7 @@
 
 It compares processor time, which a busy machine disturbs less than it does the clock.
 """
+import itertools
 import os
 import random
 import resource
@@ -13,17 +14,20 @@ from pathlib import Path
 rng = random.Random(1)
 
 
-def random_words(count):
-    words = dict.fromkeys("".join(rng.choices(string.ascii_lowercase, k=8)) for _ in range(2 * count))
-    return list(words)[:count]
+def draw_words(pattern):
+    """Returns 5,000 different words, with a random letter for each ? in the pattern."""
+    words = {}
+    while len(words) < 5000:
+        words["".join(rng.choice(string.ascii_lowercase) if c == "?" else c for c in pattern)] = None
+    return list(words)
 
 
 def largest_claim(names):
+    """Every needed term ends in `hat`. The last 32 of the 512 names are ruled out."""
     unused = iter(names)
     need = ["/".join([next(unused) for _ in range(7)] + ["hat"]) for _ in range(32)]
     words = ["/".join(next(unused) for _ in range(8)) for _ in range(32)]
-    without = [next(unused) for _ in range(32)]
-    return f"need {' '.join(need)}\nwords {' '.join(words)}\nwithout {' '.join(without)}"
+    return f"need {' '.join(need)}\nwords {' '.join(words)}\nwithout {' '.join(unused)}"
 
 
 def write_answer(records):
@@ -47,10 +51,36 @@ def seconds_for(sought, result_line):
     return seconds_used() - before
 
 
-words = random_words(5000)
-names, others = words[:512], words[512:]
-write_answer(rng.choices(others, k=10) + ["hat"] for _ in range(1_000_000))
-all_match = "result complete 1/1 matches 1000000 shown 3"
-short = seconds_for("words hat", all_match)
-long = seconds_for(largest_claim(names), f"{all_match} excluded 0")
-assert long <= 5 * short, f"the largest claim took {long:.1f} s, and `words hat` {short:.1f} s"
+def slowdown(words, kind, record_count, words_each):
+    """Each record has words of that kind, and then `hat`."""
+    pool = {
+        "unknown": words[512:],
+        "sought": [word.upper() for word in words[:480]],
+        "in every needed term": ["hat"],
+        "ruled out": words[480:512],
+    }[kind]
+    write_answer(rng.choices(pool, k=words_each) + ["hat"] for _ in range(record_count))
+
+    all_match = f"result complete 1/1 matches {record_count} shown 3"
+    all_excluded = f"result complete 1/1 matches 0 shown 0 excluded {record_count}"
+    long_result = all_excluded if kind == "ruled out" else f"{all_match} excluded 0"
+    short = min(seconds_for("words hat", all_match) for _ in range(2))
+    long = min(seconds_for(largest_claim(words[:512]), long_result) for _ in range(2))
+    return long / short
+
+
+# Words that share their size and all but a few letters are the hardest to tell apart.
+patterns = ["???", "????????", "w" * 18 + "????" + "w" * 18]
+vocabularies = {pattern: [w for w in draw_words(pattern) if w != "hat"] for pattern in patterns}
+kinds = ["unknown", "sought", "in every needed term", "ruled out"]
+
+cases = [("????????", "unknown", 1_000_000, 10)]
+for pattern, kind, words_each in itertools.product(patterns, kinds, [10, 5000]):
+    cases.append((pattern, kind, 500_000 // words_each, words_each))
+
+too_slow = []
+for pattern, *answer in cases:
+    times = slowdown(vocabularies[pattern], *answer)
+    if times > 5:
+        too_slow.append(f"{times:.0f} times as long for {pattern} {answer}")
+assert not too_slow, "the largest claim took\n" + "\n".join(too_slow)
