@@ -32,7 +32,8 @@ None.
 - No retry starts once the gather has ended. But if the machine pauses the program, a retry that was due
   before a cancellation may still start after it. It's counted, and cancelled at once.
 - Records are checked and ranked after the gather, so an answer that arrived in time counts however long
-  it takes to read. With very large answers, the output can come after the deadline.
+  it takes to read. Neither the deadline nor a cancellation cuts that work short, so with very large
+  answers, the output can come after them.
 - `item` with no space after it is a malformed scenario line. `item ` is an empty record, which makes
   its depot `malformed`.
 - A CR or a byte outside ASCII makes its line malformed, or its depot if it's in an item's text.

@@ -582,6 +582,29 @@ test "an answer that's late or wasn't asked for has no bad record" with scenario
   })
 }
 
+test "a word that's in several terms scores for each, in any case" with scenarios {
+  input = "depots a\nneed hat/CAP cap/beanie\nwords Cap/Hat red hat red/pink\nwithout Torn\n{longer_limits}"
+  script = """
+    reply a 0 answer
+    item A 2024-05-02T10:00 cap CAP
+    item B 2024-05-02T10:00 Hat beanie RED
+    item C 2024-05-02T10:00 hat red
+    item D 2024-05-02T10:00 cap tORN
+    item E 2024-05-02T10:00 caps pink
+    item F 2024-05-02T10:00 cap pink
+    """
+
+  output = """
+    result complete 1/1 matches 3 shown 3 excluded 1
+    depot a complete tries 1 matches 3 excluded 1
+    match 1 score 5 2024-05-02T10:00 B a Hat beanie RED
+    match 2 score 3 2024-05-02T10:00 F a cap pink
+    match 3 score 2 2024-05-02T10:00 A a cap CAP
+    """
+
+  expect_result(input, script, CommandResult { stdout: "{output}\n" })
+}
+
 const valid_input =
   "depots a\nwords hat\nsince 2024-05-01T00:00\ndeadline 300\nattempt 300\ntries 1\n"
 

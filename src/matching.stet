@@ -1,16 +1,20 @@
 // Compares a record with the claim's terms and words (R3, R4).
 import ./records { Record }
+import ./word_index { WordIndex }
 
 // The names that one thing goes by, such as umbrella and brolly.
 pub type Term = List<Text> where 1 <= it.size <= 8
 
-// The claim's terms, as they were written. Repeats are found once, and not for every record.
+// The claim's terms, as they were written. Repeats are found, and words indexed, once and not for
+// every record.
 pub type Sought {
   pub readonly need: List<Term>,
   pub readonly words: List<Term>,
-  distinct: List<Term>,
+  needed: WordIndex,
+  distinct: WordIndex,
 }
-  claim @distinct == first_mentions(@need + @words, @need.size + @words.size)
+  claim @needed.groups == @need
+  claim @distinct.groups == first_mentions(@need + @words, @need.size + @words.size)
 
 spec fn lower_case(c: u8) -> Int {
   if 'A' <= c <= 'Z' { Int(c) + 32 } else { Int(c) }
@@ -91,6 +95,8 @@ proof fn first_mentions_score(terms: [Term], count: Int, record: Record) {
 }
 
 pub fn Sought.new(need: [Term], words: [Term]) -> Sought {
+  require need.size + words.size <= word_index.max_groups
+
   claim result.need == need and result.words == words
 
   terms = need + words
@@ -101,7 +107,7 @@ pub fn Sought.new(need: [Term], words: [Term]) -> Sought {
     if not terms[..at].any(earlier => has_same_words(term, earlier)) { distinct.push(term) }
   }
 
-  Sought { need, words, distinct }
+  Sought { need, words, needed: WordIndex(need), distinct: WordIndex(distinct) }
 }
 
 pub spec fn is_in_any_term(sought: Sought, word: [u8]) -> Bool {
@@ -120,12 +126,6 @@ fn has_same_words(a: Term, b: Term) -> Bool {
 
 fn has_word(term: Term, word: Str) -> Bool { term.any(other => word.equals_no_case_ascii(other)) }
 
-pub fn has_any(record: Record, words: [Text]) -> Bool {
-  claim result == is_present(words, record)
-
-  words.any(word => record.words.any(other => word.equals_no_case_ascii(other)))
-}
-
 // Returns the record's score, or none if it doesn't qualify.
 pub fn score(sought: Sought, since: Moment, record: Record) -> Size? {
   // P1: there's a score exactly when the record qualifies by R4, and it's the count in R3.
@@ -142,13 +142,13 @@ pub fn score(sought: Sought, since: Moment, record: Record) -> Size? {
     }
   }
 
-  if record.time < since or not sought.need.all(term => has_any(record, term)) { return none }
+  if record.time < since or sought.needed.count_present(record) < sought.need.size { return none }
 
   proof first_mentions_score(
     sought.need + sought.words,
     sought.need.size + sought.words.size,
     record,
   )
-  points = sought.distinct.count(term => has_any(record, term))
+  points = sought.distinct.count_present(record)
   if points == 0 { none } else { points }
 }

@@ -54,6 +54,7 @@ pub fn parse(line: [u8]) -> Record? {
   if fields.size < 3 { return none }
 
   var words = List<Str>()
+  words.reserve(fields.size - 2)
   for field in fields[2..] { words.push(try syntax.parse_word(field)) }
   Record { tag: try syntax.parse_tag(fields[0]), time: try syntax.parse_time(fields[1]), words }
 }

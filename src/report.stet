@@ -7,6 +7,7 @@ import ./ranking { Match }
 import ./records { Record }
 import ./status { Status, Summary }
 import ./syntax
+import ./word_index { WordIndex }
 
 // `depots` has every depot's line, and `listed` has those that are left after `hide empty`.
 // `total` counts all the matches, and `shown` has those that are left after `show`.
@@ -266,10 +267,11 @@ fn examine_answer(query: Query, depot: Str, answer: [List<u8>]) -> Findings {
 }
 
 fn find_matches(query: Query, depot: Str, valid: [Record]) -> Findings {
+  ruled_out = WordIndex([query.without])
   var matches = List<Match>(), excluded = 0
   for record in valid {
     score = matching.score(query.sought, query.since, record) else continue
-    if matching.has_any(record, query.without) {
+    if ruled_out.count_present(record) > 0 {
       excluded += 1
     } else {
       words = record.words.join(" ")
