@@ -21,11 +21,11 @@ spec fn lower_case(c: u8) -> Int {
 }
 
 // Words compare whole, ignoring ASCII case.
-spec fn is_same_word(a: [u8], b: [u8]) -> Bool {
+pub spec fn is_same_word(a: [u8], b: [u8]) -> Bool {
   a.size == b.size and every i in 0..a.size { lower_case(a[i]) == lower_case(b[i]) }
 }
 
-spec fn is_among(word: [u8], words: [Text]) -> Bool {
+pub spec fn is_among(word: [u8], words: [Text]) -> Bool {
   any other in words { is_same_word(word, other) }
 }
 

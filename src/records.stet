@@ -70,6 +70,11 @@ pub fn parse_answer(lines: [List<u8>]) -> Reading {
 
   var records = List<Record>(), tags = Set<Text>()
   for index, line in lines {
+    invariant every earlier in 0..index { not is_bad(lines, earlier) }
+    invariant every tag: Text {
+      tags.has(tag) == any earlier in 0..index { tag_of(lines[earlier]) == tag.bytes }
+    }
+
     record = parse(line) else return :bad_record(index + 1)
     if not tags.add(record.tag) { return :bad_record(index + 1) }
     records.push(record)

@@ -58,6 +58,7 @@ pub fn report(query: Query, searches: [Search]) -> Report {
       and line.calls == search.calls
       and line.matches == examine(query, search.depot, search.outcome).matches.size
       and line.excluded == examine(query, search.depot, search.outcome).excluded
+      and line.bad_record == examine(query, search.depot, search.outcome).bad_record
   }
 
   // P9: a depot's line has the place of its answer's first bad record, exactly if there's one.
@@ -140,7 +141,7 @@ pub fn report(query: Query, searches: [Search]) -> Report {
 // P8: `hide empty` changes nothing in the report but which depots are listed. `plain` is the same
 // claim without that line.
 pub proof fn hiding_changes_nothing_else(query: Query, plain: Query, searches: [Search]) {
-  require plain == Query { ..query, hides_empty: false }, not searches.is_empty()
+  require identical(plain, Query { ..query, hides_empty: false }), not searches.is_empty()
 
   spec before = report(plain, searches)
   spec after = report(query, searches)

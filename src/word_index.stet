@@ -1,5 +1,6 @@
 // Finds which groups of words a record has, ignoring ASCII case. Each of the record's words is
 // looked up once, so a long claim takes little longer than a short one.
+import ./matching { is_among, is_present, is_same_word }
 import ./records { Record }
 
 // A set of groups is a u64, with a bit for each group's position.
@@ -13,29 +14,130 @@ pub type WordIndex {
   groups_by_word: Map<Text, u64>,  // Its keys are in lower case.
   sketches: u64,                   // This has the bit for each word's sketch.
 }
+  claim @groups.size <= max_groups
+  claim every key: Text {
+    every at in 0..64 {
+      is_listed(@groups_by_word, key, at) == is_in_group(@groups, at, key)
+    }
+  }
+  claim every key, _ in @groups_by_word { is_lowered(key) and has_bit(@sketches, sketch(key)) }
+
+spec fn is_lowered(word: [u8]) -> Bool {
+  every c in word { not 'A' <= c <= 'Z' }
+}
+
+spec fn is_listed(groups_by_word: Map<Text, u64>, key: Text, at: Int) -> Bool {
+  groups_by_word.get(key) is some(groups) and has_bit(groups, at)
+}
+
+spec fn is_in_group(groups: [List<Text>], at: Int, key: Str) -> Bool {
+  0 <= at < groups.size and any word in groups[at] { word.lower_ascii() == key }
+}
 
 pub fn WordIndex.new(take groups: List<List<Text>>) -> WordIndex {
   require groups.size <= max_groups
 
+  claim result.groups == old groups
+
   var groups_by_word = Map<Text, u64>(), sketches: u64 = 0
   for at, group in groups {
-    for word in group {
-      groups_by_word.get_or_insert(word.lower_ascii(), 0) |= u64(1) << at
-      sketches |= u64(1) << sketch(word)
+    invariant every key, _ in groups_by_word { is_lowered(key) and has_bit(sketches, sketch(key)) }
+    invariant every key: Text {
+      every k in 0..64 {
+        is_listed(groups_by_word, key, k) == (k < at and is_in_group(groups, k, key))
+      }
+    }
+
+    for done, word in group {
+      invariant every key, _ in groups_by_word {
+        is_lowered(key) and has_bit(sketches, sketch(key))
+      }
+
+      invariant every key: Text {
+        every k in 0..64 {
+          is_listed(groups_by_word, key, k)
+            == ((k < at and is_in_group(groups, k, key))
+              or (k == at and any i in 0..done { group[i].lower_ascii() == key }))
+        }
+      }
+
+      key = word.lower_ascii()
+      sketches = with_bit(sketches, sketch(key))
+      groups_by_word[key] = with_bit(groups_by_word.get(key) else 0, at)
     }
   }
 
   WordIndex { groups, groups_by_word, sketches }
 }
 
+fn with_bit(bits: u64, at: Int) -> u64 {
+  require 0 <= at < 64
+
+  claim every k in 0..64 { has_bit(result, k) == (has_bit(bits, k) or k == at) }
+
+  bits | (u64(1) << at)
+}
+
 // Returns the number of groups of which the record has at least one word.
 pub fn WordIndex.count_present(self, record: Record) -> Size {
+  claim result == @groups.count(group => is_present(group, record))
+
   var present: u64 = 0
-  for word in record.words { present |= @groups_with(word) }
+  for done, word in record.words {
+    invariant every at in 0..64 {
+      has_bit(present, at)
+        == (at < @groups.size and any i in 0..done { is_among(record.words[i], @groups[at]) })
+    }
+
+    present |= @groups_with(word)
+  }
+
+  proof ones_are_counted(present, @groups, record, @groups.size)
   present.count_ones()
 }
 
+proof fn ones_are_counted(bits: u64, groups: [List<Text>], record: Record, count: Int) {
+  require 0 <= count <= groups.size <= 64
+  require every at in 0..64 {
+    has_bit(bits, at) == (at < count and is_present(groups[at], record))
+  }
+
+  claim bits.count_ones() == groups[..count].count(group => is_present(group, record))
+
+  if count > 0 {
+    spec rest = bits & ~(u64(1) << (count - 1))
+    clearing_a_bit(bits, count - 1)
+    ones_are_counted(rest, groups, record, count - 1)
+  } else {
+    prove bits == 0 by bits
+  }
+}
+
+proof fn clearing_a_bit(bits: u64, at: Int) {
+  require 0 <= at < 64
+
+  spec rest = bits & ~(u64(1) << at)
+  claim every k in 0..64 { has_bit(rest, k) == (has_bit(bits, k) and k != at) }
+  claim bits.count_ones() == rest.count_ones() + Int(has_bit(bits, at)) by { cases at }
+}
+
+proof fn same_words_lower_alike(a: Str, b: Str) {
+  claim is_same_word(a, b) == (a.lower_ascii() == b.lower_ascii())
+}
+
 fn WordIndex.groups_with(self, word: Str) -> u64 {
+  claim every at in 0..64 {
+    has_bit(result, at) == (at < @groups.size and is_among(word, @groups[at]))
+  }
+
+  spec key = word.lower_ascii()
+  prove every at in 0..@groups.size {
+    is_in_group(@groups, at, key) == is_among(word, @groups[at])
+  } by {
+    among_when_lowered(word, @groups[at])
+  }
+
+  prove sketch(key) == sketch(word)
   if (@sketches >> sketch(word)) & 1 == 0 { return 0 }
   if @groups_by_word.size > max_words_to_scan {
     return @groups_by_word.get(word.lower_ascii()) else 0
@@ -52,4 +154,14 @@ fn WordIndex.groups_with(self, word: Str) -> u64 {
 fn sketch(word: [u8]) -> Int {
   if word.is_empty() { return 0 }
   (Int(word[0].lower_ascii()) + 5 * Int(word[word.size - 1].lower_ascii()) + 11 * word.size) % 64
+}
+
+proof fn among_when_lowered(word: Str, group: [Text]) {
+  claim is_among(word, group) == any other in group { other.lower_ascii() == word.lower_ascii() }
+
+  prove every other in group {
+    is_same_word(word, other) == (word.lower_ascii() == other.lower_ascii())
+  } by {
+    same_words_lower_alike(word, other)
+  }
 }
