@@ -21,7 +21,7 @@ spec fn lower_case(c: u8) -> Int {
 }
 
 // Words compare whole, ignoring ASCII case.
-pub spec fn is_same_word(a: [u8], b: [u8]) -> Bool {
+spec fn is_same_word(a: [u8], b: [u8]) -> Bool {
   a.size == b.size and every i in 0..a.size { lower_case(a[i]) == lower_case(b[i]) }
 }
 

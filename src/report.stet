@@ -241,10 +241,6 @@ pub proof fn without_only_removes(query: Query, plain: Query, depot: Str, outcom
     prove every record in all {
       any entry in before.matches { is_match_of(entry, query, depot, record) }
     }
-
-    prove every entry in after.matches {
-      any record in kept { is_match_of(entry, query, depot, record) }
-    }
   }
 }
 

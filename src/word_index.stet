@@ -1,6 +1,6 @@
 // Finds which groups of words a record has, ignoring ASCII case. Each of the record's words is
 // looked up once, so a long claim takes little longer than a short one.
-import ./matching { is_among, is_present, is_same_word }
+import ./matching { is_among, is_present }
 import ./records { Record }
 
 // A set of groups is a u64, with a bit for each group's position.
@@ -96,35 +96,6 @@ pub fn WordIndex.count_present(self, record: Record) -> Size {
   present.count_ones()
 }
 
-proof fn ones_are_counted(bits: u64, groups: [List<Text>], record: Record, count: Int) {
-  require 0 <= count <= groups.size <= 64
-  require every at in 0..64 {
-    has_bit(bits, at) == (at < count and is_present(groups[at], record))
-  }
-
-  claim bits.count_ones() == groups[..count].count(group => is_present(group, record))
-
-  if count > 0 {
-    spec rest = bits & ~(u64(1) << (count - 1))
-    clearing_a_bit(bits, count - 1)
-    ones_are_counted(rest, groups, record, count - 1)
-  } else {
-    prove bits == 0 by bits
-  }
-}
-
-proof fn clearing_a_bit(bits: u64, at: Int) {
-  require 0 <= at < 64
-
-  spec rest = bits & ~(u64(1) << at)
-  claim every k in 0..64 { has_bit(rest, k) == (has_bit(bits, k) and k != at) }
-  claim bits.count_ones() == rest.count_ones() + Int(has_bit(bits, at)) by { cases at }
-}
-
-proof fn same_words_lower_alike(a: Str, b: Str) {
-  claim is_same_word(a, b) == (a.lower_ascii() == b.lower_ascii())
-}
-
 fn WordIndex.groups_with(self, word: Str) -> u64 {
   claim every at in 0..64 {
     has_bit(result, at) == (at < @groups.size and is_among(word, @groups[at]))
@@ -158,10 +129,28 @@ fn sketch(word: [u8]) -> Int {
 
 proof fn among_when_lowered(word: Str, group: [Text]) {
   claim is_among(word, group) == any other in group { other.lower_ascii() == word.lower_ascii() }
+}
 
-  prove every other in group {
-    is_same_word(word, other) == (word.lower_ascii() == other.lower_ascii())
-  } by {
-    same_words_lower_alike(word, other)
+// If the bits stand for those of the first `count` groups that are present, they count them.
+proof fn ones_are_counted(bits: u64, groups: [List<Text>], record: Record, count: Int) {
+  require 0 <= count <= groups.size <= 64
+  require every at in 0..64 {
+    has_bit(bits, at) == (at < count and is_present(groups[at], record))
   }
+
+  claim bits.count_ones() == groups[..count].count(group => is_present(group, record))
+
+  if count > 0 {
+    spec rest = bits & ~(u64(1) << (count - 1))
+    clearing_a_bit(bits, count - 1)
+    ones_are_counted(rest, groups, record, count - 1)
+  }
+}
+
+proof fn clearing_a_bit(bits: u64, at: Int) {
+  require 0 <= at < 64
+
+  spec rest = bits & ~(u64(1) << at)
+  claim every k in 0..64 { has_bit(rest, k) == (has_bit(bits, k) and k != at) }
+  claim bits.count_ones() == rest.count_ones() + Int(has_bit(bits, at))
 }
