@@ -64,9 +64,15 @@ def slowdown(words, kind, record_count, words_each):
     all_match = f"result complete 1/1 matches {record_count} shown 3"
     all_excluded = f"result complete 1/1 matches 0 shown 0 excluded {record_count}"
     long_result = all_excluded if kind == "ruled out" else f"{all_match} excluded 0"
-    short = min(seconds_for("words hat", all_match) for _ in range(2))
-    long = min(seconds_for(largest_claim(words[:512]), long_result) for _ in range(2))
-    return long / short
+
+    # A busy machine may slow one run, so each claim's best time counts.
+    short, long = [], []
+    for _ in range(4):
+        short.append(seconds_for("words hat", all_match))
+        long.append(seconds_for(largest_claim(words[:512]), long_result))
+        if min(long) <= 5 * min(short):
+            break
+    return min(long) / min(short)
 
 
 # Words that share their size and all but a few letters are the hardest to tell apart.
