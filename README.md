@@ -30,9 +30,28 @@ The line `hide empty` leaves out the lines of the depots that answered and have 
 They still count in the result line. A depot keeps its line if it has a match or an excluded record, or
 if its answer is missing, so some lines may still say `matches 0`.
 
-It exits with 0 if every depot completed, 1 if some did, 3 if none did, and 2 if the input was refused.
+One bad record makes its whole depot `malformed`. Standard error then says which to mend, after the
+`incomplete` line: `bad record north 2` means that the second record in north's answer is the first that's
+malformed or repeats an earlier one's tag.
+
+`complete` vouches only for the records that were delivered. The scenario has no end mark, so one that was
+cut short, after a word or a whole line, can pass for a whole one.
 
 To use real depots, provide the port in src/outside.stet in place of src/player.stet.
+
+## Exit codes
+| Code | Meaning |
+|-|-|
+| 0 | Every depot completed. |
+| 1 | Some depots completed, but not all. |
+| 2 | Nothing was searched. The input was refused, or Stet's runtime couldn't start, as with a bad STET_MEMORY. |
+| 3 | No depot completed. |
+| 4 | The output couldn't be written, so it's missing or cut short. |
+| 101 | The program hit a bug of its own, and panicked. |
+| 102 | Memory ran out. It prints `stopped: Memory`. |
+
+Running out of memory loses the whole search, including the answers of the depots that had completed.
+There's no limit on an answer's size, so one huge answer can cause it.
 
 ## What's proved
 The proofs start from the claim as it was read, and end at the report: the counts and lists that are to be
@@ -51,6 +70,8 @@ Calling the depots, whatever the calls return:
 Finding the matches:
 - A depot that answered is `complete` if every record is well formed and no tag repeats, and otherwise
   `malformed`. One that didn't answer is never `complete`, and has the status that its search ended with.
+- The report has the place of the first bad record for each depot whose answer has one, and for no other
+  depot (P9). Printing those as `bad record` lines, and that a late answer gets none, are only tested.
 - A record qualifies exactly when it has one of the claim's terms, has every `need` term, and came in at
   or after `since`. Its score is the number of different terms that it has, ignoring case. A term counts
   once, however many of its names the record has (P1).
@@ -86,12 +107,17 @@ The proofs don't show that the program ends, or that it has enough memory.
 - All timing: that the deadline and the time for a call are the claim's, when they and the cancellation
   take effect, and what happens in a tie or when the machine stalls. Also that the order of answers doesn't
   matter (P5), and that silent depots (P6) and large answers hold up no other depot.
+- That a retry starts within 10 ms of when it's due on an idle machine, with or without `nice`, and that
+  waiting takes next to no processor time.
+- That the largest claim takes at most five times as long as `words hat`.
 
 Generated gathers are compared with a plain model of the spec, on a simulated clock. Ties and stalls are
 tried there with the tasks in different orders. The scripts in test/ run the built program on the real
-clock, and with large answers. Everything is held in memory: 1.3 million records took about 2 seconds
-and 340 MB. The time grows with the claim's words: with 544 of the longest, nearly all of which had to be
-tried on each record, it was 15 seconds and 680 MB.
+clock, and with large answers. slow/retries.sh tries the longest waits, and is run by hand, with the built
+program's path in PROGRAM.
+
+Everything is held in memory. Measured by hand, a million records of 11 words took about a second and
+600 MB, and under twice as long with the largest claim. With only 400 MB allowed, it exited with 102.
 
 As it runs, the program's own code is denied every file but the scenario, which it can only read.
 NOTES.md says what Stet's runtime touches besides.
