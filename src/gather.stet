@@ -67,6 +67,11 @@ pub fn gather(query: Query) -> List<Search> uses Outside, Clock.monotonic, tasks
     )
   }
 
+  // Waking for the timers changes no search. Without this step, the proof needs the longer search.
+  prove every search in searches {
+    any search_depot(_, _, _, _) returned made { search == made }
+  }
+
   // After a stall, a search may see the deadline before it hears of an earlier cancellation.
   searches.map(search => if was_cancelled and search.outcome is :deadline {
     Search { ..search, outcome: :cancelled }
