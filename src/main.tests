@@ -652,6 +652,179 @@ test "a bad record is named even if the output is lost" with scenarios {
   })
 }
 
+test "`hide empty` keeps the depots with an excluded item or a missing answer" with scenarios {
+  input = "depots a b c d e\nneed bag\nwithout torn\nhide empty\nsince 2024-05-01T00:00\ndeadline 3000\nattempt 300\ntries 1\n"
+  script = """
+    reply a 0 answer
+    item A-1 2024-05-02T10:00 torn hat
+    reply b 0 answer
+    item B-1 2024-05-02T10:00 torn bag
+    reply c 0 fail
+    reply d silent
+    reply e 0 answer
+    """
+
+  output = """
+    result partial 3/5 matches 0 shown 0 excluded 1
+    depot b complete tries 1 matches 0 excluded 1
+    depot c failed tries 1 matches 0 excluded 0
+    depot d timeout tries 1 matches 0 excluded 0
+    """
+
+  expect_result(input, script, CommandResult {
+    stdout: "{output}\n",
+    exit_code: 1,
+    stderr: "incomplete 3/5\n",
+  })
+}
+
+test "the last call decides a depot's status, and a bad answer isn't retried" with scenarios {
+  input = "depots a b c d\nwords hat\nsince 2024-05-01T00:00\ndeadline 3000\nattempt 300\ntries 2\n"
+  script = """
+    reply a 300 answer
+    item A-1 2024-05-02T10:00 red hat
+    reply a 0 answer
+    item A-2 2024-05-02T10:00 blue hat
+    reply b silent
+    reply b 0 fail
+    reply c 0 fail
+    reply c silent
+    reply d 0 answer
+    item broken
+    reply d 0 answer
+    item D-1 2024-05-02T10:00 hat
+    """
+
+  output = """
+    result partial 1/4 matches 1 shown 1
+    depot a complete tries 2 matches 1
+    depot b failed tries 2 matches 0
+    depot c timeout tries 2 matches 0
+    depot d malformed tries 1 matches 0
+    match 1 score 1 2024-05-02T10:00 A-2 a blue hat
+    """
+
+  expect_result(input, script, CommandResult {
+    stdout: "{output}\n",
+    exit_code: 1,
+    stderr: "incomplete 1/4\nbad record d 1\n",
+  })
+}
+
+test "the deadline wins a tie with a reply and the cancellation" with scenarios {
+  input = "depots a b\nwords hat\nsince 2024-05-01T00:00\ndeadline 400\nattempt 1000\ntries 2\n"
+  script = """
+    cancel 400
+    reply a 400 answer
+    item A-1 2024-05-02T10:00 hat
+    """
+
+  output = """
+    result none 0/2 matches 0 shown 0
+    depot a deadline tries 1 matches 0
+    depot b deadline tries 1 matches 0
+    """
+
+  expect_result(input, script, CommandResult {
+    stdout: "{output}\n",
+    exit_code: 3,
+    stderr: "incomplete 0/2\n",
+  })
+}
+
+test "every first call starts, even if the operator cancels at once" with scenarios {
+  input = "depots a b\nwords hat\nsince 2024-05-01T00:00\ndeadline 60000\nattempt 60000\ntries 5\n"
+  script = """
+    reply a 5000 answer
+    item A-1 2024-05-02T10:00 hat
+    cancel 0
+    """
+
+  output = """
+    result none 0/2 matches 0 shown 0
+    depot a cancelled tries 1 matches 0
+    depot b cancelled tries 1 matches 0
+    """
+
+  expect_result(input, script, CommandResult {
+    stdout: "{output}\n",
+    exit_code: 3,
+    stderr: "incomplete 0/2\n",
+  })
+}
+
+test "matches of one score rank by time, however distant, and then by tag in ASCII order"
+    with scenarios {
+  input = "depots a\nwords hat\nsince 0001-01-01T00:00\ndeadline 2000\nattempt 1000\ntries 1\n"
+  script = """
+    reply a 0 answer
+    item A 9999-12-31T23:59 hat
+    item b 2000-02-29T08:05 hat
+    item N-2 2000-02-29T08:05 hat
+    item N-10 2000-02-29T08:05 hat
+    item 7 2000-02-29T08:05 hat
+    item z 0001-01-01T00:00 hat
+    """
+
+  output = """
+    result complete 1/1 matches 6 shown 6
+    depot a complete tries 1 matches 6
+    match 1 score 1 0001-01-01T00:00 z a hat
+    match 2 score 1 2000-02-29T08:05 7 a hat
+    match 3 score 1 2000-02-29T08:05 N-10 a hat
+    match 4 score 1 2000-02-29T08:05 N-2 a hat
+    match 5 score 1 2000-02-29T08:05 b a hat
+    match 6 score 1 9999-12-31T23:59 A a hat
+    """
+
+  expect_result(input, script, CommandResult { stdout: "{output}\n" })
+}
+
+test "words that look alike are told apart in a long claim" with scenarios {
+  input = "depots a b\nneed bag/rucksack/backpack/holdall/satchel/tote/case/pack\nwords black/navy/grey/charcoal/dark leather/suede/canvas/nylon zip/zipped hat\nwithout torn\nsince 2024-05-01T00:00\ndeadline 2000\nattempt 1000\ntries 1\n"
+  script = """
+    reply a 0 answer
+    item A-1 2024-05-02T08:00 big black hat
+    item A-2 2024-05-02T09:00 blank hot BAG
+    item A-3 2024-05-02T10:00 turn NAVY dark Canvas tote zipped
+    item A-4 2024-05-02T11:00 TORN satchel
+    reply b 0 answer
+    item B-1 2024-05-02T07:00 Torn case
+    item B-2 2024-05-02T12:00 Hat pack
+    """
+
+  output = """
+    result complete 2/2 matches 3 shown 3 excluded 2
+    depot a complete tries 1 matches 2 excluded 1
+    depot b complete tries 1 matches 1 excluded 1
+    match 1 score 4 2024-05-02T10:00 A-3 a turn NAVY dark Canvas tote zipped
+    match 2 score 2 2024-05-02T12:00 B-2 b Hat pack
+    match 3 score 1 2024-05-02T09:00 A-2 a blank hot BAG
+    """
+
+  expect_result(input, script, CommandResult { stdout: "{output}\n" })
+}
+
+test "`item` needs its space, even after an empty record" with scenarios {
+  input = "depots a\nwords hat\nsince 2024-05-01T00:00\ndeadline 2000\nattempt 1000\ntries 1\n"
+  script = "cancel 900\nreply a 0 answer\n\nitem \nitem\ncancel 900\n"
+  expect_result(input, script, refused("malformed scenario line 5"))
+}
+
+test "the argument is a path, even if it looks like an option" with scenarios {
+  input = "depots a\nwords hat\nsince 2024-05-01T00:00\ndeadline 2000\nattempt 1000\ntries 1\n"
+  script = "reply a 0 answer\nitem A-1 2024-05-02T10:00 hat"
+  output = """
+    result complete 1/1 matches 1 shown 1
+    depot a complete tries 1 matches 1
+    match 1 score 1 2024-05-02T10:00 A-1 a hat
+    """
+
+  scenarios.run(main, autostart: false, files: [("--help", script)], () => {
+    expect run_command("--help", input: input) == CommandResult { stdout: "{output}\n" }
+  })
+}
+
 test "the whole output agrees with the model" (story: model.Story) with scenarios {
   with_scenario(story.scenario_text(), () => {
     sim.set_max_delay(0ms)
