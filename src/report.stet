@@ -1,13 +1,12 @@
 // Turns what was gathered into the output. It sees no timing, so the order in which calls ended
 // can't matter (P5).
-import ./gather { Outcome, Search }
-import ./matching
+import ./findings { examine, is_bad_record_of, status_for }
+import ./gather { Search }
 import ./query { Query }
 import ./ranking { Match }
-import ./records { Record }
+import ./records
 import ./status { Status, Summary }
 import ./syntax
-import ./word_index { WordIndex }
 
 // `depots` has every depot's line, and `listed` has those that are left after `hide empty`.
 // `total` counts all the matches, and `shown` has those that are left after `show`.
@@ -34,13 +33,6 @@ pub data DepotLine {
 // R11: a depot whose answer is missing may have the item, and so may one whose records were ruled
 // out, so neither is empty.
 fn DepotLine.is_empty(self) -> Bool { @status == :complete and @matches == 0 and @excluded == 0 }
-
-data Findings {
-  status: Status,
-  matches: List<Match> = [],
-  excluded: Size = 0,
-  bad_record: Int? = none,
-}
 
 pub spec fn has_valid_answer(search: Search) -> Bool {
   search.outcome is :answered(answer) and records.is_valid_answer(answer.value)
@@ -118,17 +110,17 @@ pub fn report(query: Query, searches: [Search]) -> Report {
     invariant matches
       == searches[..done].flat_map(each => examine(query, each.depot, each.outcome).matches)
 
-    findings = examine(query, search.depot, search.outcome)
+    found = examine(query, search.depot, search.outcome)
     depots.push(DepotLine {
       depot: search.depot,
-      status: findings.status,
+      status: found.status,
       calls: search.calls,
-      matches: findings.matches.size,
-      excluded: findings.excluded,
-      bad_record: findings.bad_record,
+      matches: found.matches.size,
+      excluded: found.excluded,
+      bad_record: found.bad_record,
     })
 
-    matches.append(findings.matches)
+    matches.append(found.matches)
   }
 
   summary = status.summarize(depots.map(line => line.status))
@@ -146,137 +138,10 @@ pub proof fn hiding_changes_nothing_else(query: Query, plain: Query, searches: [
   spec before = report(plain, searches)
   spec after = report(query, searches)
   claim after == Report { ..before, listed: after.listed }
-}
 
-// R2, R6 to R8: the status that a search's outcome earns.
-spec fn status_for(outcome: Outcome) -> Status {
-  match outcome {
-    :answered(answer) => if records.is_valid_answer(answer.value) { :complete } else { :malformed }
-    :garbled => :malformed
-    :failed => :failed
-    :timeout => :timeout
-    :deadline => :deadline
-    :cancelled => :cancelled
+  prove every search in searches {
+    examine(query, search.depot, search.outcome) == examine(plain, search.depot, search.outcome)
   }
-}
-
-// R12: only an answer has a bad record, and every answer that isn't valid has a first one.
-spec fn is_bad_record_of(bad_record: Int?, outcome: Outcome) -> Bool {
-  if outcome is :answered(answer) and not records.is_valid_answer(answer.value) {
-    bad_record is some(place) and records.is_first_bad(answer.value, place)
-  } else {
-    bad_record is none
-  }
-}
-
-spec fn qualifies(query: Query, record: Record) -> Bool {
-  matching.score(query.sought, query.since, record) is not none
-}
-
-spec fn is_ruled_out(query: Query, record: Record) -> Bool {
-  matching.is_present(query.without, record)
-}
-
-// There's one match for each record that qualifies and isn't ruled out, with that record's own
-// score and fields.
-spec fn are_matches_of(matches: [Match], query: Query, depot: Str, valid: [Record]) -> Bool {
-  kept = valid.filter(record => qualifies(query, record) and not is_ruled_out(query, record))
-  matches.size == kept.size
-    and every at, record in kept { is_match_of(matches[at], query, depot, record) }
-}
-
-spec fn is_match_of(entry: Match, query: Query, depot: Str, record: Record) -> Bool {
-  matching.score(query.sought, query.since, record) == entry.score
-    and entry.time == record.time
-    and entry.tag == record.tag
-    and entry.depot == depot
-    and entry.words == record.words.join(" ")
-}
-
-fn examine(query: Query, depot: Str, outcome: Outcome) -> Findings {
-  claim result.status == status_for(outcome)
-  claim is_bad_record_of(result.bad_record, outcome)
-
-  // R4: a complete depot's matches are exactly its records that qualify and aren't ruled out. The
-  // others that qualify are counted as excluded.
-  claim if result.status == :complete {
-    outcome is :answered(answer)
-      and records.parse_answer(answer.value) is :valid(valid)
-      and are_matches_of(result.matches, query, depot, valid)
-      and result.excluded
-        == valid.count(record => qualifies(query, record) and is_ruled_out(query, record))
-  }
-
-  // R10: only a complete depot has matches or excluded records.
-  claim result.status == :complete or (result.matches.is_empty() and result.excluded == 0)
-
-  // A depot that didn't answer is never called complete.
-  claim if result.status == :complete { outcome is :answered(_) }
-
-  match outcome {
-    :answered(answer) => examine_answer(query, depot, answer.value)
-    :garbled => Findings { status: :malformed }
-    :failed => Findings { status: :failed }
-    :timeout => Findings { status: :timeout }
-    :deadline => Findings { status: :deadline }
-    :cancelled => Findings { status: :cancelled }
-  }
-}
-
-// P7: nothing is ruled out unseen. `plain` is the same claim with no `without` line.
-pub proof fn without_only_removes(query: Query, plain: Query, depot: Str, outcome: Outcome) {
-  require plain == Query { ..query, without: [] }
-
-  spec before = examine(plain, depot, outcome)
-  spec after = examine(query, depot, outcome)
-  claim after.status == before.status
-  claim after.matches.size + after.excluded == before.matches.size
-  claim every entry in after.matches { before.matches.has(entry) }
-
-  if outcome is :answered(answer) and records.parse_answer(answer.value) is :valid(valid) {
-    kept_and_excluded_add_up(query, plain, valid)
-    spec kept = valid.filter(record => qualifies(query, record) and not is_ruled_out(query, record))
-    spec all = valid.filter(record => qualifies(plain, record) and not is_ruled_out(plain, record))
-    prove every record in kept { all.has(record) }
-    prove every record in all {
-      any entry in before.matches { is_match_of(entry, query, depot, record) }
-    }
-  }
-}
-
-proof fn kept_and_excluded_add_up(query: Query, plain: Query, valid: [Record]) {
-  require plain == Query { ..query, without: [] }
-
-  claim valid.count(record => qualifies(query, record) and not is_ruled_out(query, record))
-      + valid.count(record => qualifies(query, record) and is_ruled_out(query, record))
-    == valid.count(record => qualifies(plain, record) and not is_ruled_out(plain, record))
-
-  if valid.size > 0 {
-    kept_and_excluded_add_up(query, plain, valid[..valid.size - 1])
-  }
-}
-
-fn examine_answer(query: Query, depot: Str, answer: [List<u8>]) -> Findings {
-  match records.parse_answer(answer) {
-    :valid(valid) => find_matches(query, depot, valid)
-    :bad_record(place) => Findings { status: :malformed, bad_record: place }
-  }
-}
-
-fn find_matches(query: Query, depot: Str, valid: [Record]) -> Findings {
-  ruled_out = WordIndex([query.without])
-  var matches = List<Match>(), excluded = 0
-  for record in valid {
-    score = matching.score(query.sought, query.since, record) else continue
-    if ruled_out.count_present(record) > 0 {
-      excluded += 1
-    } else {
-      words = record.words.join(" ")
-      matches.push(Match { score, time: record.time, tag: record.tag, depot, words })
-    }
-  }
-
-  Findings { status: :complete, matches, excluded }
 }
 
 pub fn Report.text(self) -> Text {
