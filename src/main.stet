@@ -2,6 +2,7 @@
 // argument is the scenario that plays the depots and the operator.
 import io
 import ./gather
+import ./output
 import ./outside { Outside }
 import ./player { Player, Script }
 import ./query { ConflictingWord, MissingLine, Query }
@@ -39,26 +40,27 @@ fn run() -> u8 {
   [path] = Env.args() else fail Refusal { message: "usage: one scenario path" }
   asked = read_query()
   searches = with Script = read_scenario("{path}"), Outside = Player {} { gather.gather(asked) }
-
-  found = report.report(asked, searches)
-  exit_code = print_result(found)
-  for line in found.depots {
-    if line.bad_record is some(place) { io.print_error("bad record {line.depot} {place}") }
-  }
-
-  exit_code
+  print_report(report.report(asked, searches))
 }
 
 // Returns the exit code.
-fn print_result(found: Report) -> u8 {
-  io.write_stdout(found.text()) catch e { return io.report(output_lost_code, "output lost: {e}") }
+fn print_report(found: Report) -> u8 {
+  exit_code = print_result(found)
 
-  summary = found.summary
-  if summary.state != :complete {
-    io.print_error("incomplete {summary.complete}/{summary.depots}")
+  // Every depot with a bad record has to be named (P9), so these lines follow `output lost` too.
+  for line in output.bad_record_lines(found) { io.print_error(line) }
+  exit_code
+}
+
+// Writes standard output, then says if it was lost or else if it's incomplete, and returns the exit
+// code.
+fn print_result(found: Report) -> u8 {
+  io.write_stdout(output.text(found)) catch e {
+    return io.report(output_lost_code, "output lost: {e}")
   }
 
-  summary.state.exit_code
+  if output.incomplete_line(found.summary) is some(line) { io.print_error(line) }
+  found.summary.state.exit_code
 }
 
 fn main() -> u8 {
@@ -78,7 +80,8 @@ fn main() -> u8 {
   claim if result != 2 and result != 4 {
     any gather.gather(asked) returned searches {
       found = report.report(asked, searches)
-      io.printed() == found.text().bytes and found.depots.map(line => line.depot) == asked.depots
+      io.printed() == output.text(found).bytes
+        and found.depots.map(depot => depot.name) == asked.depots
     }
   }
 

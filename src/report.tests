@@ -1,3 +1,5 @@
+import ./output
+
 fn asking(extra: Str) -> Query {
   query.parse(
     "depots a\nwords red hat\nsince 2024-05-01T00:00\ndeadline 1\nattempt 1\ntries 5\n{extra}"
@@ -13,7 +15,7 @@ test "the counts are taken before `show` is applied" {
     answered("b", ["X 2024-05-02T10:00 HAT blue", "Y 2024-05-02T10:00 glove"]),
     answered("a", ["X 2024-05-02T10:00 hat", "Z 2024-05-03T10:00 Hat red"]),
   ]
-  expect report(asking("show 2"), searches).text() == """
+  expect output.text(report(asking("show 2"), searches)) == """
     result complete 2/2 matches 3 shown 2
     depot b complete tries 1 matches 1
     depot a complete tries 1 matches 2
@@ -32,7 +34,7 @@ test "every depot whose answer is missing is named, and contributes nothing" {
     Search { depot: "e", calls: 4, outcome: :deadline },
     Search { depot: "f", calls: 5, outcome: :cancelled },
   ]
-  expect report(asking(""), searches).text() == """
+  expect output.text(report(asking(""), searches)) == """
     result none 0/6 matches 0 shown 0
     depot a malformed tries 1 matches 0
     depot b malformed tries 1 matches 0
@@ -54,7 +56,7 @@ test "only a depot whose answer could be read has a bad record" {
       outcome: each(:garbled, :failed, :timeout, :deadline, :cancelled),
     },
   ]
-  expect report(asking(""), searches).depots.map(line => line.bad_record) == [2, none, none]
+  expect report(asking(""), searches).depots.map(depot => depot.bad_record) == [2, none, none]
 }
 
 test "a depot that isn't complete has excluded nothing" {
@@ -66,7 +68,7 @@ test "a depot that isn't complete has excluded nothing" {
       outcome: each(:garbled, :failed, :timeout, :deadline, :cancelled),
     },
   ]
-  lines = report(asking("without torn"), searches).text().lines().map(line => "{line}")
+  lines = output.text(report(asking("without torn"), searches)).lines().map(line => "{line}")
   expect lines.size == 3 and lines.all(line => line.ends_with(" excluded 0"))
 }
 
@@ -96,7 +98,7 @@ test "`without` only removes matches, counts each, and keeps the rest in order (
   expect after.shown == before.shown.filter(
     entry => not entry.words.words().any(word => word == "torn" or word == "wool")
   )
-  expect after.depots.map(line => line.matches + line.excluded)
-    == before.depots.map(line => line.matches)
+  expect after.depots.map(depot => depot.matches + depot.excluded)
+    == before.depots.map(depot => depot.matches)
   expect after.excluded == before.total - after.total
 }
