@@ -7,6 +7,7 @@ import ./ranking { Match }
 import ./records { Record }
 import ./status { Status }
 import ./word_index { WordIndex }
+import ./word_rules { is_present }
 
 pub data Findings {
   status: Status,
@@ -91,11 +92,11 @@ spec fn has_score(query: Query, record: Record) -> Bool {
 }
 
 spec fn is_match(query: Query, record: Record) -> Bool {
-  has_score(query, record) and not matching.is_present(query.without, record)
+  has_score(query, record) and not is_present(query.without, record)
 }
 
 spec fn is_excluded(query: Query, record: Record) -> Bool {
-  has_score(query, record) and matching.is_present(query.without, record)
+  has_score(query, record) and is_present(query.without, record)
 }
 
 // There's one entry for each record that's a match, with that record's own score and fields.

@@ -1,6 +1,7 @@
 // Compares a record with the claim's terms and words (R3, R4).
 import ./records { Record }
 import ./word_index { WordIndex }
+import ./word_rules { is_among, is_present }
 
 // The names that one thing goes by, such as umbrella and brolly.
 pub type Term = List<Text> where 1 <= it.size <= 8
@@ -16,29 +17,9 @@ pub type Sought {
   claim @needed.groups == @need
   claim @distinct.groups == first_mentions(@need + @words, @need.size + @words.size)
 
-spec fn lower_case(c: u8) -> Int {
-  if 'A' <= c <= 'Z' { Int(c) + 32 } else { Int(c) }
-}
-
-// Words compare whole, ignoring ASCII case.
-spec fn is_same_word(a: [u8], b: [u8]) -> Bool {
-  a.size == b.size and every i in 0..a.size { lower_case(a[i]) == lower_case(b[i]) }
-}
-
-pub spec fn is_among(word: [u8], words: [Text]) -> Bool {
-  any other in words { is_same_word(word, other) }
-}
-
 // Terms with the same set of words are one term.
 spec fn is_same_term(a: [Text], b: [Text]) -> Bool {
   (every word in a { is_among(word, b) }) and every word in b { is_among(word, a) }
-}
-
-// The record has at least one of the words.
-pub spec fn is_present(words: [Text], record: Record) -> Bool {
-  any word in words {
-    any other in record.words { is_same_word(word, other) }
-  }
 }
 
 spec fn is_repeat(terms: [Term], at: Int) -> Bool {

@@ -1,7 +1,7 @@
 // Finds which groups of words a record has, ignoring ASCII case. Each of the record's words is
 // looked up once, so a long claim takes little longer than a short one.
-import ./matching { is_among, is_present }
 import ./records { Record }
+import ./word_rules { is_among, is_present }
 
 // A set of groups is a u64, with a bit for each group's position.
 pub const max_groups = 64
