@@ -6,7 +6,6 @@ import ./query { Query }
 import ./ranking { Match }
 import ./records { Record }
 import ./status { Status }
-import ./word_index { WordIndex }
 import ./word_rules { is_present }
 
 pub data Findings {
@@ -50,11 +49,10 @@ fn examine_answer(query: Query, depot: Str, answer: [List<u8>]) -> Findings {
 }
 
 fn find_matches(query: Query, depot: Str, valid: [Record]) -> Findings {
-  ruled_out = WordIndex([query.without])
   var matches = List<Match>(), excluded = 0
   for record in valid {
     score = matching.score(query.sought, query.since, record) else continue
-    if ruled_out.count_present(record) > 0 {
+    if query.sought.rules_out(record) {
       excluded += 1
     } else {
       words = record.words.join(" ")
@@ -92,11 +90,11 @@ spec fn has_score(query: Query, record: Record) -> Bool {
 }
 
 spec fn is_match(query: Query, record: Record) -> Bool {
-  has_score(query, record) and not is_present(query.without, record)
+  has_score(query, record) and not is_present(query.sought.without, record)
 }
 
 spec fn is_excluded(query: Query, record: Record) -> Bool {
-  has_score(query, record) and is_present(query.without, record)
+  has_score(query, record) and is_present(query.sought.without, record)
 }
 
 // There's one entry for each record that's a match, with that record's own score and fields.
@@ -114,9 +112,17 @@ spec fn is_entry_for(entry: Match, query: Query, depot: Str, record: Record) -> 
     and entry.words == record.words.join(" ")
 }
 
-// P7: nothing is ruled out unseen. `plain` is the same claim with no `without` line.
+// `plain` is the same claim as `query`, with no `without` line.
+spec fn is_plain_form_of(plain: Query, query: Query) -> Bool {
+  plain == Query { ..query, sought: plain.sought }
+    and plain.sought.need == query.sought.need
+    and plain.sought.words == query.sought.words
+    and plain.sought.without.is_empty()
+}
+
+// P7: nothing is ruled out unseen.
 pub proof fn without_only_removes(query: Query, plain: Query, depot: Str, outcome: Outcome) {
-  require plain == Query { ..query, without: [] }
+  require is_plain_form_of(plain, query)
 
   spec before = examine(plain, depot, outcome)
   spec after = examine(query, depot, outcome)
@@ -136,7 +142,7 @@ pub proof fn without_only_removes(query: Query, plain: Query, depot: Str, outcom
 }
 
 proof fn kept_and_excluded_add_up(query: Query, plain: Query, valid: [Record]) {
-  require plain == Query { ..query, without: [] }
+  require is_plain_form_of(plain, query)
 
   claim valid.count(record => is_match(query, record))
       + valid.count(record => is_excluded(query, record))

@@ -6,16 +6,19 @@ import ./word_rules { is_among, is_present }
 // The names that one thing goes by, such as umbrella and brolly.
 pub type Term = List<Text> where 1 <= it.size <= 8
 
-// The claim's terms, as they were written. Repeats are found, and words indexed, once and not for
-// every record.
+// What the thing has to be, may be and isn't, as the claim's three lines wrote it. A list is empty
+// exactly if its line was left out. Repeats are found, and words indexed, once for all the depots.
 pub type Sought {
   pub readonly need: List<Term>,
   pub readonly words: List<Term>,
+  pub readonly without: List<Text>,
   needed: WordIndex,
   distinct: WordIndex,
+  ruled_out: WordIndex,
 }
   claim @needed.groups == @need
   claim @distinct.groups == first_mentions(@need + @words, @need.size + @words.size)
+  claim @ruled_out.groups == [@without]
 
 // Terms with the same set of words are one term.
 spec fn is_same_term(a: [Text], b: [Text]) -> Bool {
@@ -75,10 +78,10 @@ proof fn first_mentions_score(terms: [Term], count: Int, record: Record) {
   }
 }
 
-pub fn Sought.new(need: [Term], words: [Term]) -> Sought {
+pub fn Sought.new(need: [Term], words: [Term], without: [Text]) -> Sought {
   require need.size + words.size <= word_index.max_groups
 
-  claim result.need == need and result.words == words
+  claim result.need == need and result.words == words and result.without == without
 
   terms = need + words
   var distinct = List<Term>()
@@ -88,7 +91,14 @@ pub fn Sought.new(need: [Term], words: [Term]) -> Sought {
     if not terms[..at].any(earlier => has_same_words(term, earlier)) { distinct.push(term) }
   }
 
-  Sought { need, words, needed: WordIndex(need), distinct: WordIndex(distinct) }
+  Sought {
+    need,
+    words,
+    without,
+    needed: WordIndex(need),
+    distinct: WordIndex(distinct),
+    ruled_out: WordIndex([without]),
+  }
 }
 
 pub spec fn is_in_any_term(sought: Sought, word: [u8]) -> Bool {
@@ -106,6 +116,13 @@ fn has_same_words(a: Term, b: Term) -> Bool {
 }
 
 fn has_word(term: Term, word: Str) -> Bool { term.any(other => word.equals_no_case_ascii(other)) }
+
+pub fn Sought.rules_out(self, record: Record) -> Bool {
+  // R4: any one `without` word rules a record out.
+  claim result == is_present(@without, record)
+
+  @ruled_out.is_any_present(record)
+}
 
 // Returns the record's score, or none if it doesn't qualify.
 pub fn score(sought: Sought, since: Moment, record: Record) -> Size? {

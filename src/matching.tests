@@ -11,7 +11,7 @@ fn score_line(words: Str, line: Str) -> Int? { score_with_need("", words, line) 
 fn score_with_need(need: Str, words: Str, line: Str) -> Int? {
   since = syntax.parse_time("2024-05-01T00:00") else panic("the time is valid")
   record = records.parse(line) else panic("the record is valid")
-  score(Sought(terms_in(need), terms_in(words)), since, record)
+  score(Sought(terms_in(need), terms_in(words), without: []), since, record)
 }
 
 test score_line {
@@ -44,4 +44,11 @@ test score_with_need {
   "bag", "black", "A 2024-05-02T10:00 black phone"          => none
   "bag strap", "black", "A 2024-05-02T10:00 black bag"      => none
   "bag", "", "A 2024-04-30T23:59 bag"                       => none
+}
+
+test "any one `without` word rules a record out, in any case" {
+  record = try records.parse("A 2024-05-02T10:00 red Torn hat")
+  expect Sought(need: [], words: [["hat"]], without: ["wool", "tORN"]).rules_out(record)
+  expect not Sought(need: [], words: [["hat"]], without: ["wool", "tor"]).rules_out(record)
+  expect not Sought(need: [], words: [["hat"]], without: []).rules_out(record)
 }

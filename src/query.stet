@@ -15,7 +15,6 @@ pub type Cap = Int where 1 <= it <= 1000
 pub data Query {
   depots: Depots,
   sought: Sought,
-  without: List<Text>,  // This is empty exactly if there's no `without` line.
   since: Moment,
   deadline: Duration,
   attempt: Duration,
@@ -44,7 +43,7 @@ type Draft {
 pub fn parse(input: [u8]) -> Query {
   // A claim that's accepted never rules out a word that it seeks.
   claim if succeeds {
-    every word in result.without { not matching.is_in_any_term(result.sought, word) }
+    every word in result.sought.without { not matching.is_in_any_term(result.sought, word) }
   }
 
   var draft = Draft {}
@@ -54,7 +53,6 @@ pub fn parse(input: [u8]) -> Query {
   query = Query {
     depots: required(draft.depots, "depots"),
     sought: draft.sought(),
-    without: draft.without else [],
     since: required(draft.since, "since"),
     deadline: required(draft.deadline, "deadline"),
     attempt: required(draft.attempt, "attempt"),
@@ -63,7 +61,7 @@ pub fn parse(input: [u8]) -> Query {
     hides_empty: draft.hides_empty else false,
   }
 
-  if query.without.first_where(word => query.sought.mentions(word)) is some(word) {
+  if query.sought.without.first_where(word => query.sought.mentions(word)) is some(word) {
     fail ConflictingWord { word }
   }
 
@@ -74,7 +72,7 @@ fn required<T: Owned>(take value: T?, key: Str) -> T { value else fail MissingLi
 
 fn Draft.sought(self) -> Sought {
   if @need is none and @words is none { fail MissingLine { key: "words" } }
-  Sought(need: @need else [], words: @words else [])
+  Sought(need: @need else [], words: @words else [], without: @without else [])
 }
 
 // Returns false if the line is unknown, repeated or ill-formed.

@@ -12,10 +12,10 @@ const required_lines: List<Text> = [
 fn numbered(key: Str, count: Int) -> Text { "{key} {List.filled_by(count, i => "n{i}").join(" ")}" }
 
 test "a claim's lines may come in any order, and `show`, `without` and `hide empty` are optional" {
+  words: List<Term> = [["black"], ["Hat", "cap"], ["black"]]
   expected = Query {
     depots: ["south", "north"],
-    sought: Sought(need: [], words: [["black"], ["Hat", "cap"], ["black"]]),
-    without: [],
+    sought: Sought(need: [], words: words, without: []),
     since: try syntax.parse_time("2024-05-01T00:00"),
     deadline: 60s,
     attempt: 1ms,
@@ -27,8 +27,11 @@ test "a claim's lines may come in any order, and `show`, `without` and `hide emp
   expect parse(required_lines.join("\n")) == expected
   expect parse("show 1000\n" + required_lines.reversed().join("\n\n") + "\n")
     == Query { ..expected, show: 1000 }
-  expect parse("without Torn red torn\n" + required_lines.join("\n"))
-    == Query { ..expected, without: ["Torn", "red", "torn"] }
+  expect parse("without Torn red torn\n" + required_lines.join("\n")) == Query {
+    ..expected,
+    sought: Sought(need: [], words: words, without: ["Torn", "red", "torn"]),
+  }
+
   expect parse("hide empty\n" + required_lines.join("\n"))
     == Query { ..expected, hides_empty: true }
 }
@@ -42,7 +45,7 @@ test "the first missing line is named, in the spec's order" {
 
 test "`need` stands in for `words`, and for no other line" {
   expect parse(required_lines.join("\n").replace("words", "need")).sought
-    == Sought(need: [["black"], ["Hat", "cap"], ["black"]], words: [])
+    == Sought(need: [["black"], ["Hat", "cap"], ["black"]], words: [], without: [])
   expect parse("need hat") fails MissingLine { key: "depots" }
   expect parse("need hat\ndepots a") fails MissingLine { key: "since" }
 }
@@ -127,7 +130,7 @@ test "`need` has its own 32 terms, counted as written" {
 }
 
 test "`without` has its own 32 words, counted as written, and doesn't stand in for `words`" {
-  expect parse("{numbered("without", 32)}\n{required_lines.join("\n")}").without.size == 32
+  expect parse("{numbered("without", 32)}\n{required_lines.join("\n")}").sought.without.size == 32
   expect parse("without" + " hat".repeat(33)) fails MalformedLine { number: 1 }
   expect parse("depots a\nwithout hat") fails MissingLine { key: "words" }
 }

@@ -85,7 +85,7 @@ pub fn report(query: Query, searches: [Search]) -> Report {
   claim result.summary == status.summarize(result.depots.map(depot => depot.status))
 
   // Exactly when the claim has `without`, there's a total of the depots' excluded records.
-  claim (result.excluded is none) == query.without.is_empty()
+  claim (result.excluded is none) == query.sought.without.is_empty()
   claim if result.excluded is some(sum) { sum == result.depots.sum(depot => depot.excluded) }
 
   // What's shown is the ranking of all the depots' matches, cut off at `show`.
@@ -127,7 +127,12 @@ pub fn report(query: Query, searches: [Search]) -> Report {
   summary = status.summarize(depots.map(depot => depot.status))
   listed = depots.filter(depot => not (query.hides_empty and depot.is_empty()))
   total = matches.size
-  excluded = if query.without.is_empty() { none } else { depots.sum(depot => depot.excluded) }
+  excluded = if query.sought.without.is_empty() {
+    none
+  } else {
+    depots.sum(depot => depot.excluded)
+  }
+
   Report { summary, depots, listed, total, excluded, shown: ranking.rank(matches, query.show) }
 }
 

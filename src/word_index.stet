@@ -96,6 +96,13 @@ pub fn WordIndex.count_present(self, record: Record) -> Size {
   present.count_ones()
 }
 
+// Returns true if the record has any word of any group.
+pub fn WordIndex.is_any_present(self, record: Record) -> Bool {
+  claim result == any group in @groups { is_present(group, record) }
+
+  record.words.any(word => @groups_with(word) != 0)
+}
+
 fn WordIndex.groups_with(self, word: Str) -> u64 {
   claim every at in 0..64 {
     has_bit(result, at) == (at < @groups.size and is_among(word, @groups[at]))

@@ -1,6 +1,9 @@
+fn record_with(words: [Text]) -> Record {
+  Record { tag: "A", time: Moment.epoch(), words: words.map(word => word[..]) }
+}
+
 fn count_in(groups: List<List<Text>>, words: [Text]) -> Int {
-  record = Record { tag: "A", time: Moment.epoch(), words: words.map(word => word[..]) }
-  WordIndex(groups).count_present(record)
+  WordIndex(groups).count_present(record_with(words))
 }
 
 // Few letters make many words the same, and give many others the same sketch.
@@ -28,7 +31,9 @@ test "the count agrees with a plain search, in a small index and a large one" (
   var groups = drawn.map(spelled)
   groups.push(List.filled_by(each(0, max_words_to_scan), n => "filler-{n}"))
   words = spelled(written)
-  expect count_in(groups, words) == groups.count(group => lowered(group).has_any(lowered(words)))
+  present = groups.count(group => lowered(group).has_any(lowered(words)))
+  expect count_in(groups, words) == present
+  expect WordIndex(groups).is_any_present(record_with(words)) == (present > 0)
 }
 
 test "each of the most groups that an index can have counts once" {
