@@ -1,10 +1,14 @@
 // Reads the lost-property claim. It's called a query here, since `claim` is a word of Stet's.
 import ./matching { Sought, Term }
 import ./syntax
+import ./word_index
 
 const max_depots = 64
 const max_per_line = 32
 const max_limit_ms = 60_000
+
+// The terms of `need` and `words` are scored from one index, so it has to hold two full lines.
+claim 2 * max_per_line <= word_index.max_groups
 
 pub type Depots = List<Text> where 1 <= it.size <= max_depots
 type Terms = List<Term> where 1 <= it.size <= max_per_line

@@ -3,8 +3,13 @@
 import ./records { Record }
 import ./word_rules { is_among, is_present }
 
-// A set of groups is a u64, with a bit for each group's position.
-pub const max_groups = 64
+// A set of small numbers is kept in a u64, which has this many bits.
+const set_bits = 64
+
+// A set of groups has a bit for each group's position, and a set of sketches has one for each value
+// that `sketch` can return.
+pub const max_groups = set_bits
+const sketch_values = set_bits
 
 // Up to this many words, comparing with each is quicker than lowering the case and hashing.
 const max_words_to_scan = 16
@@ -16,7 +21,7 @@ pub type WordIndex {
 }
   claim @groups.size <= max_groups
   claim every key: Text {
-    every at in 0..64 {
+    every at in 0..max_groups {
       is_listed(@groups_by_word, key, at) == is_in_group(@groups, at, key)
     }
   }
@@ -43,7 +48,7 @@ pub fn WordIndex.new(take groups: List<List<Text>>) -> WordIndex {
   for at, group in groups {
     invariant every key, _ in groups_by_word { is_lowered(key) and has_bit(sketches, sketch(key)) }
     invariant every key: Text {
-      every k in 0..64 {
+      every k in 0..max_groups {
         is_listed(groups_by_word, key, k) == (k < at and is_in_group(groups, k, key))
       }
     }
@@ -54,7 +59,7 @@ pub fn WordIndex.new(take groups: List<List<Text>>) -> WordIndex {
       }
 
       invariant every key: Text {
-        every k in 0..64 {
+        every k in 0..max_groups {
           is_listed(groups_by_word, key, k)
             == ((k < at and is_in_group(groups, k, key))
               or (k == at and any i in 0..done { group[i].lower_ascii() == key }))
@@ -71,9 +76,9 @@ pub fn WordIndex.new(take groups: List<List<Text>>) -> WordIndex {
 }
 
 fn with_bit(bits: u64, at: Int) -> u64 {
-  require 0 <= at < 64
+  require 0 <= at < set_bits
 
-  claim every k in 0..64 { has_bit(result, k) == (has_bit(bits, k) or k == at) }
+  claim every k in 0..set_bits { has_bit(result, k) == (has_bit(bits, k) or k == at) }
 
   bits | (u64(1) << at)
 }
@@ -84,7 +89,7 @@ pub fn WordIndex.count_present(self, record: Record) -> Size {
 
   var present: u64 = 0
   for done, word in record.words {
-    invariant every at in 0..64 {
+    invariant every at in 0..max_groups {
       has_bit(present, at)
         == (at < @groups.size and any i in 0..done { is_among(record.words[i], @groups[at]) })
     }
@@ -104,7 +109,7 @@ pub fn WordIndex.is_any_present(self, record: Record) -> Bool {
 }
 
 fn WordIndex.groups_with(self, word: Str) -> u64 {
-  claim every at in 0..64 {
+  claim every at in 0..max_groups {
     has_bit(result, at) == (at < @groups.size and is_among(word, @groups[at]))
   }
 
@@ -129,9 +134,14 @@ fn WordIndex.groups_with(self, word: Str) -> u64 {
 }
 
 // A rough hash that ignores case. For a short claim, it rules out most words without reading them.
+//
+// The weights only affect speed. They differ so that words such as "top" and "pot" get different
+// sketches, and they're odd so that no bit of the last letter or of the size is multiplied away.
 fn sketch(word: [u8]) -> Int {
   if word.is_empty() { return 0 }
-  (Int(word[0].lower_ascii()) + 5 * Int(word[word.size - 1].lower_ascii()) + 11 * word.size) % 64
+  first = Int(word[0].lower_ascii())
+  last = Int(word[word.size - 1].lower_ascii())
+  (first + 5 * last + 11 * word.size) % sketch_values
 }
 
 proof fn among_when_lowered(word: Str, group: [Text]) {
@@ -140,8 +150,8 @@ proof fn among_when_lowered(word: Str, group: [Text]) {
 
 // If the bits stand for those of the first `count` groups that are present, they count them.
 proof fn ones_are_counted(bits: u64, groups: [List<Text>], record: Record, count: Int) {
-  require 0 <= count <= groups.size <= 64
-  require every at in 0..64 {
+  require 0 <= count <= groups.size <= max_groups
+  require every at in 0..max_groups {
     has_bit(bits, at) == (at < count and is_present(groups[at], record))
   }
 
@@ -155,9 +165,9 @@ proof fn ones_are_counted(bits: u64, groups: [List<Text>], record: Record, count
 }
 
 proof fn clearing_a_bit(bits: u64, at: Int) {
-  require 0 <= at < 64
+  require 0 <= at < set_bits
 
   spec rest = bits & ~(u64(1) << at)
-  claim every k in 0..64 { has_bit(rest, k) == (has_bit(bits, k) and k != at) }
+  claim every k in 0..set_bits { has_bit(rest, k) == (has_bit(bits, k) and k != at) }
   claim bits.count_ones() == rest.count_ones() + Int(has_bit(bits, at))
 }
