@@ -1,13 +1,12 @@
 #!/usr/bin/env python3
-"""Runs the built program, $PROGRAM, on the largest claim and on large answers.
+"""Runs the built program, $PROGRAM, on 64 depots that each give a large answer to a retry.
 
 The optional argument is the number of records for each of the 64 depots.
 """
-import os
 import random
-import subprocess
 import sys
-from pathlib import Path
+
+from harness import expect, match_lines, run, write_scenario
 
 records_each = int(sys.argv[1]) if len(sys.argv) > 1 else 3000
 rng = random.Random(1)
@@ -27,22 +26,14 @@ for position, depot in enumerate(depots):
         lines.append(f"item T-{number} {time} {' '.join(words)}")
         score = len({word.lower() for word in words}.intersection(sought))
         if score >= 1 and time >= since:
-            matches.append((-score, time, f"T-{number}", depot, " ".join(words)))
+            matches.append((score, time, f"T-{number}", depot, words))
     depot_lines.append(f"depot {depot} complete tries 2 matches {len(matches) - earlier}")
 
-Path("scenario").write_text("\n".join(lines))
-Path("claim").write_text(
+write_scenario("\n".join(lines))
+claim = (
     f"depots {' '.join(depots)}\nwords {' '.join(sought)}\nsince {since}\n"
     "deadline 60000\nattempt 1000\ntries 5\n"
 )
 
-expected = [f"result complete 64/64 matches {len(matches)} shown {len(matches)}", *depot_lines]
-for rank, (negated, *fields) in enumerate(sorted(matches), 1):
-    expected.append(f"match {rank} score {-negated} {' '.join(fields)}")
-
-with open("claim") as claim:
-    result = subprocess.run(
-        [os.environ["PROGRAM"], "scenario"], stdin=claim, capture_output=True, text=True, timeout=120
-    )
-assert (result.returncode, result.stderr) == (0, ""), result.stderr
-assert result.stdout == "\n".join(expected) + "\n", result.stdout[:2000]
+result_line = f"result complete 64/64 matches {len(matches)} shown {len(matches)}"
+expect(run(claim), 0, [result_line, *depot_lines, *match_lines(matches)])

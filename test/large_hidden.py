@@ -1,8 +1,6 @@
 #!/usr/bin/env python3
 """Runs the built program, $PROGRAM, with `hide empty` on 64 depots that give large answers."""
-import os
-import subprocess
-from pathlib import Path
+from harness import expect, run, write_scenario
 
 depots = [f"{n:032}" for n in range(64)]
 
@@ -23,7 +21,7 @@ for position, depot in enumerate(depots):
     if line_end:
         depot_lines.append(f"depot {depot} {line_end}")
 
-Path("scenario").write_text("\n".join(lines))
+write_scenario("\n".join(lines))
 claim = (
     f"depots {' '.join(depots)}\nneed bag\nwithout torn\nhide empty\nshow 1\n"
     "since 2024-05-01T00:00\ndeadline 60000\nattempt 60000\ntries 5\n"
@@ -34,10 +32,5 @@ expected = [
     *depot_lines,
     f"match 1 score 1 2024-05-02T10:00 LAST {depots[1]} blue bag",
 ]
-
-result = subprocess.run(
-    [os.environ["PROGRAM"], "scenario"], input=claim, capture_output=True, text=True, timeout=120
-)
-bad_records = "".join(f"bad record {depot} 3001\n" for depot in depots[3::4])
-assert (result.returncode, result.stderr) == (1, f"incomplete 48/64\n{bad_records}"), result.stderr
-assert result.stdout == "\n".join(expected) + "\n", result.stdout[:2000]
+bad_records = [f"bad record {depot} 3001" for depot in depots[3::4]]
+expect(run(claim), 1, expected, ["incomplete 48/64", *bad_records])

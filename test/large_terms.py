@@ -1,9 +1,8 @@
 #!/usr/bin/env python3
 """Runs the built program, $PROGRAM, with the most terms and ruled-out words that a claim can have."""
-import os
 import random
-import subprocess
-from pathlib import Path
+
+from harness import expect, match_lines, run, write_scenario
 
 rng = random.Random(1)
 depots = [f"{n:032}" for n in range(64)]
@@ -33,7 +32,7 @@ for depot in depots:
             continue
         if present.isdisjoint(without):
             score = sum(not present.isdisjoint(term) for term in distinct)
-            matches.append((-score, time, f"T-{number}", depot, " ".join(written)))
+            matches.append((score, time, f"T-{number}", depot, written))
         else:
             excluded += 1
     all_excluded += excluded
@@ -41,7 +40,7 @@ for depot in depots:
         f"depot {depot} complete tries 1 matches {len(matches) - earlier} excluded {excluded}"
     )
 
-Path("scenario").write_text("\n".join(lines))
+write_scenario("\n".join(lines))
 claim = (
     f"depots {' '.join(depots)}\nsince {since}\ndeadline 60000\nattempt 60000\ntries 5\nshow 1000\n"
     f"need {' '.join(map('/'.join, need))}\nwords {' '.join(map('/'.join, words))}\n"
@@ -49,13 +48,5 @@ claim = (
 )
 
 assert len(matches) > 1000 and all_excluded > 1000
-expected = [f"result complete 64/64 matches {len(matches)} shown 1000 excluded {all_excluded}"]
-expected += depot_lines
-for rank, (negated, *fields) in enumerate(sorted(matches)[:1000], 1):
-    expected.append(f"match {rank} score {-negated} {' '.join(fields)}")
-
-result = subprocess.run(
-    [os.environ["PROGRAM"], "scenario"], input=claim, capture_output=True, text=True, timeout=120
-)
-assert (result.returncode, result.stderr) == (0, ""), result.stderr
-assert result.stdout == "\n".join(expected) + "\n", result.stdout[:2000]
+result_line = f"result complete 64/64 matches {len(matches)} shown 1000 excluded {all_excluded}"
+expect(run(claim), 0, [result_line, *depot_lines, *match_lines(matches)[:1000]])

@@ -4,12 +4,11 @@
 It compares processor time, which a busy machine disturbs less than it does the clock.
 """
 import itertools
-import os
 import random
 import resource
 import string
-import subprocess
-from pathlib import Path
+
+from harness import run, write_scenario
 
 rng = random.Random(1)
 
@@ -32,7 +31,7 @@ def largest_claim(names):
 
 def write_answer(records):
     lines = (f"item T{n} 2024-05-02T10:00 {' '.join(words)}\n" for n, words in enumerate(records))
-    Path("scenario").write_text("reply a 0 answer\n" + "".join(lines))
+    write_scenario("reply a 0 answer\n" + "".join(lines))
 
 
 def seconds_used():
@@ -43,10 +42,8 @@ def seconds_used():
 def seconds_for(sought, result_line):
     claim = f"depots a\n{sought}\nsince 2024-05-01T00:00\ndeadline 100\nattempt 100\ntries 1\nshow 3\n"
     before = seconds_used()
-    result = subprocess.run(
-        [os.environ["PROGRAM"], "scenario"], input=claim, capture_output=True, text=True, timeout=120
-    )
-    assert (result.returncode, result.stderr) == (0, ""), result
+    result = run(claim)
+    assert (result.exit_code, result.stderr) == (0, ""), result
     assert result.stdout.splitlines()[0] == result_line, result
     return seconds_used() - before
 

@@ -3,9 +3,7 @@
 
 The simulated clock can't show this, since work takes no time on it.
 """
-import os
-import subprocess
-from pathlib import Path
+from harness import run, write_scenario
 
 # This depot is called again at 0, 100 and 200 ms, and has 20 ms to spare before the deadline.
 claim = "depots large prompt\nwords hat\nsince 2024-05-01T00:00\ndeadline 220\nattempt 100\ntries 4"
@@ -16,7 +14,7 @@ prompt_replies = (
 
 
 def expect_no_delay(large_replies, large_status):
-    Path("scenario").write_text(prompt_replies + large_replies)
+    write_scenario(prompt_replies + large_replies)
     expected = [
         f"depot large {large_status} matches 0",
         "depot prompt complete tries 4 matches 1",
@@ -25,11 +23,8 @@ def expect_no_delay(large_replies, large_status):
 
     # A busy machine may hold up one run, but a delay of the program's own making spoils them all.
     for _ in range(5):
-        result = subprocess.run(
-            [os.environ["PROGRAM"], "scenario"],
-            input=claim, capture_output=True, text=True, timeout=60,
-        )
-        assert result.returncode in (0, 1, 3), result
+        result = run(claim, timeout=60)
+        assert result.exit_code in (0, 1, 3), result
         if result.stdout.splitlines()[1:] == expected:
             return
     raise AssertionError(f"{large_replies[:60]!r} gave:\n{result.stdout}")

@@ -5,14 +5,14 @@ The simulated clock can't show this, since its timers are exact. In each case an
 if the retry that asks for it is late. The optional argument is the longest wait, in milliseconds.
 """
 import itertools
-import os
 import random
 import resource
-import subprocess
 import sys
-import tempfile
+import threading
 from collections import namedtuple
 from concurrent.futures import ThreadPoolExecutor
+
+from harness import as_text, run, write_scenario
 
 longest_ms = int(sys.argv[1]) if len(sys.argv) > 1 else 25_000
 allowed_ms = 10
@@ -52,16 +52,13 @@ def keeps_its_answer(case):
     if case.stop == "cancel":
         lines.append(f"cancel {stop_ms}")
 
-    with tempfile.NamedTemporaryFile("w", dir=".") as scenario:
-        print(*lines, sep="\n", file=scenario, flush=True)
-        result = subprocess.run(
-            ["nice", "-n", str(case.niceness), os.environ["PROGRAM"], scenario.name],
-            input=claim, capture_output=True, text=True, timeout=90,
-        )
+    scenario = f"scenario-{threading.get_ident()}"  # The cases run side by side.
+    write_scenario(as_text(lines), scenario)
+    result = run(claim, timeout=90, scenario=scenario, niceness=case.niceness)
 
     output = result.stdout.splitlines()
-    assert result.returncode in (0, 1, 3), result
-    return (result.returncode, output[1], output[-1]) == (
+    assert result.exit_code in (0, 1, 3), result
+    return (result.exit_code, output[1], output[-1]) == (
         1 if case.silent_depots else 0,
         f"depot a complete tries {tries} matches 1",
         "match 1 score 1 2024-05-02T10:00 A a hat",
