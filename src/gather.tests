@@ -1,15 +1,12 @@
 import sim
 import ./player { Player, Script }
+import ./samples { sample_query }
 import ./scenario
-
-fn ask(limits: Str) -> Query {
-  query.parse("depots a b\nwords hat\nsince 2024-05-01T00:00\n{limits.replace(", ", "\n")}")
-}
 
 // Gathers from depots a and b, and returns each one's outcome and calls, and then the time taken.
 fn run(limits: Str, script: Str) -> Text {
   sim.set_max_delay(0ms)
-  asked = ask(limits)
+  asked = sample_query(limits)
   with Script = scenario.parse(script.replace(", ", "\n")), Outside = Player {} {
     started = Clock.monotonic()
     earlier_calls = Script.next_reply.calls.size
@@ -134,7 +131,7 @@ test "a broken cancel button doesn't end the gather" {
 
 test "a reply that broke on its way isn't retried" {
   Outside.search.answer_next(:malformed)
-  asked = ask(two_tries)
+  asked = sample_query(two_tries)
   with Script = scenario.parse("reply a 0 answer\nreply b 0 answer"), Outside = Player {} {
     expect gather(asked).map(describe) == ["garbled 1", "answered 1"]
   }

@@ -1,12 +1,14 @@
+import ./samples { answer_of }
+
 fn tags_in(lines: [Str]) -> List<Text>? {
-  answer = lines.map(line => copy line.bytes)
-  :valid(valid) = parse_answer(answer) else return none
+  answer = answer_of(lines)
+  :valid(valid) = parse_answer(answer.value) else return none
   valid.map(record => "{record.tag}")
 }
 
 fn first_bad_in(lines: [Str]) -> Int? {
-  answer = lines.map(line => copy line.bytes)
-  if parse_answer(answer) is :bad_record(place) { place } else { none }
+  answer = answer_of(lines)
+  if parse_answer(answer.value) is :bad_record(place) { place } else { none }
 }
 
 test "a record keeps its words as they were written" {

@@ -1,13 +1,8 @@
 import ./output
-
-fn asking(extra: Str) -> Query {
-  query.parse(
-    "depots a\nwords red hat\nsince 2024-05-01T00:00\ndeadline 1\nattempt 1\ntries 5\n{extra}"
-  )
-}
+import ./samples { answer_of, sample_query }
 
 fn answered(depot: Str, items: [Str]) -> Search {
-  Search { depot, calls: 1, outcome: :answered(Frozen.of(items.map(item => copy item.bytes))) }
+  Search { depot, calls: 1, outcome: :answered(answer_of(items)) }
 }
 
 test "the counts are taken before `show` is applied" {
@@ -15,7 +10,7 @@ test "the counts are taken before `show` is applied" {
     answered("b", ["X 2024-05-02T10:00 HAT blue", "Y 2024-05-02T10:00 glove"]),
     answered("a", ["X 2024-05-02T10:00 hat", "Z 2024-05-03T10:00 Hat red"]),
   ]
-  expect output.text(report(asking("show 2"), searches)) == """
+  expect output.text(report(sample_query(extra: "show 2"), searches)) == """
     result complete 2/2 matches 3 shown 2
     depot b complete tries 1 matches 1
     depot a complete tries 1 matches 2
@@ -34,7 +29,7 @@ test "every depot whose answer is missing is named, and contributes nothing" {
     Search { depot: "e", calls: 4, outcome: :deadline },
     Search { depot: "f", calls: 5, outcome: :cancelled },
   ]
-  expect output.text(report(asking(""), searches)) == """
+  expect output.text(report(sample_query(), searches)) == """
     result none 0/6 matches 0 shown 0
     depot a malformed tries 1 matches 0
     depot b malformed tries 1 matches 0
@@ -56,7 +51,7 @@ test "only a depot whose answer could be read has a bad record" {
       outcome: each(:garbled, :failed, :timeout, :deadline, :cancelled),
     },
   ]
-  expect report(asking(""), searches).depots.map(depot => depot.bad_record) == [2, none, none]
+  expect report(sample_query(), searches).depots.map(depot => depot.bad_record) == [2, none, none]
 }
 
 test "a depot that isn't complete has excluded nothing" {
@@ -68,7 +63,8 @@ test "a depot that isn't complete has excluded nothing" {
       outcome: each(:garbled, :failed, :timeout, :deadline, :cancelled),
     },
   ]
-  lines = output.text(report(asking("without torn"), searches)).lines().map(line => "{line}")
+  lines =
+    output.text(report(sample_query(extra: "without torn"), searches)).lines().map(line => "{line}")
   expect lines.size == 3 and lines.all(line => line.ends_with(" excluded 0"))
 }
 
@@ -92,8 +88,8 @@ test "`without` only removes matches, counts each, and keeps the rest in order (
 ) {
   searches = [answered_from("b", registers.0), answered_from("a", registers.1)]
   need = if has_need { "need hat/cap" } else { "" }
-  before = report(asking(need), searches)
-  after = report(asking("{need}\nwithout TORN wool"), searches)
+  before = report(sample_query(extra: need), searches)
+  after = report(sample_query(extra: "{need}, without TORN wool"), searches)
 
   expect after.shown == before.shown.filter(
     entry => not entry.words.words().any(word => word == "torn" or word == "wool")

@@ -1,8 +1,5 @@
+import ./samples { answer_of }
 import ./syntax { MalformedLine }
-
-fn answer(delay: Duration, items: [Str]) -> Reply {
-  :answer(delay, Frozen.of(items.map(item => copy item.bytes)))
-}
 
 test "an empty scenario is valid, and every call in it is silent" {
   var scenario = parse("")
@@ -15,15 +12,15 @@ test "each depot's replies play in order, and then it's silent" {
   )
   expect scenario.next_reply("a") == :failure(5ms)
   expect scenario.next_reply("a") == :silent
-  expect scenario.next_reply("a") == answer(60s, ["x"])
+  expect scenario.next_reply("a") == :answer(60s, answer_of(["x"]))
   expect scenario.next_reply("a") == :silent
-  expect scenario.next_reply("b") == answer(0ms, [])
+  expect scenario.next_reply("b") == :answer(0ms, answer_of([]))
   expect scenario.cancel_delay() == 0ms
 }
 
 test "an item's text isn't checked, and empty lines don't end an answer" {
   var scenario = parse("reply a 0 answer\n\nitem \n\nitem  é \r\nitem cancel 1\n")
-  expect scenario.next_reply("a") == answer(0ms, ["", " é \r", "cancel 1"])
+  expect scenario.next_reply("a") == :answer(0ms, answer_of(["", " é \r", "cancel 1"]))
   expect parse(concat(["reply a 0 answer\nitem ", [0xff, 0]])) succeeds
 }
 
