@@ -3,6 +3,19 @@ import sim
 import server/scenarios { CommandResult, run_command, start_command }
 import ./model
 
+// The last four required lines of a claim. The defaults suit a test that isn't about timing.
+fn limit_lines(
+  deadline: Int = 2000,
+  attempt: Int = 1000,
+  tries: Int = 2,
+  since: Str = "2024-05-01T00:00",
+) -> Text {
+  "since {since}\ndeadline {deadline}\nattempt {attempt}\ntries {tries}\n"
+}
+
+// This has only the required lines, with one depot and one word.
+const shortest_claim = "depots a\nwords hat\n{limit_lines(deadline: 300, attempt: 300, tries: 1)}"
+
 fn with_scenario(script: Str, scene: fn()) {
   scenarios.run(main, autostart: false, files: [("s.txt", script)], scene)
 }
@@ -11,10 +24,23 @@ fn expect_result(input: Str, script: Str, expected: CommandResult) {
   with_scenario(script, () => { expect run_command("s.txt", input: input) == expected })
 }
 
+// These are the ways that a run can end. Each adds the last LF to `output`, and `errors` are the
+// lines of standard error.
+fn complete(output: Str) -> CommandResult { CommandResult { stdout: "{output}\n" } }
+
+fn partial(output: Str, errors: [Str]) -> CommandResult {
+  CommandResult { exit_code: 1, stdout: "{output}\n", stderr: "{errors.join("\n")}\n" }
+}
+
+fn nothing(output: Str, errors: [Str]) -> CommandResult {
+  CommandResult { ..partial(output, errors), exit_code: 3 }
+}
+
 fn refused(message: Str) -> CommandResult { CommandResult { exit_code: 2, stderr: "{message}\n" } }
 
 test "matches rank by score, time and tag" with scenarios {
-  input = "depots north south\nwords black umbrella BLACK\nsince 2024-05-01T00:00\ndeadline 1500\nattempt 1000\ntries 1\n"
+  input = "depots north south\nwords black umbrella BLACK\n"
+    + limit_lines(deadline: 1500, attempt: 1000, tries: 1)
   script = """
     reply north 300 answer
     item N-2 2024-05-02T10:00 Black umbrella
@@ -35,11 +61,11 @@ test "matches rank by score, time and tag" with scenarios {
     match 4 score 1 2024-05-01T00:00 N-3 north black glove
     """
 
-  expect_result(input, script, CommandResult { stdout: "{output}\n" })
+  expect_result(input, script, complete(output))
 }
 
 test "failures are retried, and a bad record spoils its depot" with scenarios {
-  input = "depots a b c d\nwords hat\nsince 2024-05-01T00:00\ndeadline 1500\nattempt 500\ntries 2\n"
+  input = "depots a b c d\nwords hat\n{limit_lines(deadline: 1500, attempt: 500, tries: 2)}"
   script = """
     reply a 100 fail
     reply a 0 answer
@@ -61,15 +87,11 @@ test "failures are retried, and a bad record spoils its depot" with scenarios {
     match 1 score 1 2024-05-02T10:00 A-1 a red hat
     """
 
-  expect_result(input, script, CommandResult {
-    stdout: "{output}\n",
-    exit_code: 1,
-    stderr: "incomplete 1/4\nbad record d 2\n",
-  })
+  expect_result(input, script, partial(output, ["incomplete 1/4", "bad record d 2"]))
 }
 
 test "a retry after a long wait keeps its answer" with scenarios {
-  input = "depots a\nwords hat\nsince 2024-05-01T00:00\ndeadline 4500\nattempt 60000\ntries 2\n"
+  input = "depots a\nwords hat\n{limit_lines(deadline: 4500, attempt: 60000, tries: 2)}"
   script = """
     reply a 4000 fail
     reply a 0 answer
@@ -82,11 +104,11 @@ test "a retry after a long wait keeps its answer" with scenarios {
     match 1 score 1 2024-05-02T10:00 A a hat
     """
 
-  expect_result(input, script, CommandResult { stdout: "{output}\n" })
+  expect_result(input, script, complete(output))
 }
 
 test "equal limits give deadline" with scenarios {
-  input = "depots a b\nwords hat\nsince 2024-05-01T00:00\ndeadline 600\nattempt 600\ntries 3\n"
+  input = "depots a b\nwords hat\n{limit_lines(deadline: 600, attempt: 600, tries: 3)}"
   script = """
     reply a 100 answer
     reply b silent
@@ -98,15 +120,11 @@ test "equal limits give deadline" with scenarios {
     depot b deadline tries 1 matches 0
     """
 
-  expect_result(input, script, CommandResult {
-    stdout: "{output}\n",
-    exit_code: 1,
-    stderr: "incomplete 1/2\n",
-  })
+  expect_result(input, script, partial(output, ["incomplete 1/2"]))
 }
 
 test "a cancellation keeps what has finished" with scenarios {
-  input = "depots b a\nwords hat\nsince 2024-05-01T00:00\ndeadline 2000\nattempt 1500\ntries 1\n"
+  input = "depots b a\nwords hat\n{limit_lines(deadline: 2000, attempt: 1500, tries: 1)}"
   script = """
     cancel 400
     reply a 0 answer
@@ -122,15 +140,11 @@ test "a cancellation keeps what has finished" with scenarios {
     match 1 score 1 2024-05-02T10:00 A-1 a hat
     """
 
-  expect_result(input, script, CommandResult {
-    stdout: "{output}\n",
-    exit_code: 1,
-    stderr: "incomplete 1/2\n",
-  })
+  expect_result(input, script, partial(output, ["incomplete 1/2"]))
 }
 
 test "an empty scenario is silent" with scenarios {
-  input = "depots a\nwords hat\nsince 2024-05-01T00:00\ndeadline 300\nattempt 1000\ntries 2\n"
+  input = "depots a\nwords hat\n{limit_lines(deadline: 300, attempt: 1000, tries: 2)}"
   script = ""
 
   output = """
@@ -138,16 +152,12 @@ test "an empty scenario is silent" with scenarios {
     depot a deadline tries 1 matches 0
     """
 
-  expect_result(input, script, CommandResult {
-    stdout: "{output}\n",
-    exit_code: 3,
-    stderr: "incomplete 0/1\n",
-  })
+  expect_result(input, script, nothing(output, ["incomplete 0/1"]))
 }
 
 test "show cuts the list, and one tag may come from two depots" with scenarios {
-  input =
-    "show 2\ndepots b a\nwords hat\nsince 2024-02-29T10:00\ndeadline 1500\nattempt 1000\ntries 1\n"
+  input = "show 2\ndepots b a\nwords hat\n"
+    + limit_lines(deadline: 1500, attempt: 1000, tries: 1, since: "2024-02-29T10:00")
   script = """
     reply a 0 answer
     item X-1 2024-02-29T10:00 hat hat
@@ -164,14 +174,12 @@ test "show cuts the list, and one tag may come from two depots" with scenarios {
     match 2 score 1 2024-02-29T10:00 X-1 b HAT
     """
 
-  expect_result(input, script, CommandResult { stdout: "{output}\n" })
+  expect_result(input, script, complete(output))
 }
-
-const usual_limits = "since 2024-05-01T00:00\ndeadline 1500\nattempt 500\ntries 2\n"
 
 test "a term finds an item by any of its names" with scenarios {
   input =
-    "depots north\nwords umbrella/brolly/umbrellas grey/silver SILVER/Grey/grey\n{usual_limits}"
+    "depots north\nwords umbrella/brolly/umbrellas grey/silver SILVER/Grey/grey\n" + limit_lines()
   script = """
     reply north 0 answer
     item N-1 2024-05-02T08:00 umbrella brolly umbrellas
@@ -188,11 +196,12 @@ test "a term finds an item by any of its names" with scenarios {
     match 3 score 1 2024-05-02T10:00 N-3 north grey silver coat
     """
 
-  expect_result(input, script, CommandResult { stdout: "{output}\n" })
+  expect_result(input, script, complete(output))
 }
 
 test "an item has to have every needed term, and both lines score" with scenarios {
-  input = "depots north south\nwords black rucksack Rucksack/BAG\nneed bag/rucksack\n{usual_limits}"
+  input =
+    "depots north south\nwords black rucksack Rucksack/BAG\nneed bag/rucksack\n" + limit_lines()
   script = """
     reply north 0 answer
     item N-1 2024-05-01T00:00 blue bag
@@ -214,11 +223,11 @@ test "an item has to have every needed term, and both lines score" with scenario
     match 4 score 1 2024-05-01T00:00 N-1 north blue bag
     """
 
-  expect_result(input, script, CommandResult { stdout: "{output}\n" })
+  expect_result(input, script, complete(output))
 }
 
 test "with `need`, `words` may be left out" with scenarios {
-  input = "need keys/key fob\ndepots a\n{usual_limits}"
+  input = "need keys/key fob\ndepots a\n{limit_lines()}"
   script = """
     reply a 0 answer
     item A-1 2024-05-02T08:00 keys
@@ -232,11 +241,11 @@ test "with `need`, `words` may be left out" with scenarios {
     match 1 score 2 2024-05-02T10:00 A-3 a car Key with FOB
     """
 
-  expect_result(input, script, CommandResult { stdout: "{output}\n" })
+  expect_result(input, script, complete(output))
 }
 
 test "excluded items are counted apart, and use up none of `show`" with scenarios {
-  input = "depots a b\nwithout CHILD torn\nneed coat/jacket\nwords red\nshow 2\n{usual_limits}"
+  input = "depots a b\nwithout CHILD torn\nneed coat/jacket\nwords red\nshow 2\n{limit_lines()}"
   script = """
     reply a 0 answer
     item A-1 2024-05-01T08:00 red Child coat torn
@@ -258,11 +267,11 @@ test "excluded items are counted apart, and use up none of `show`" with scenario
     match 2 score 1 2024-05-02T09:00 B-2 b blue coat
     """
 
-  expect_result(input, script, CommandResult { stdout: "{output}\n" })
+  expect_result(input, script, complete(output))
 }
 
 test "only a complete depot has excluded items" with scenarios {
-  input = "depots a b c d\nwords hat\nwithout wool\n{usual_limits}"
+  input = "depots a b c d\nwords hat\nwithout wool\n{limit_lines()}"
   script = """
     reply a 0 fail
     reply a 0 answer
@@ -286,15 +295,13 @@ test "only a complete depot has excluded items" with scenarios {
     depot d failed tries 2 matches 0 excluded 0
     """
 
-  expect_result(input, script, CommandResult {
-    stdout: "{output}\n",
-    exit_code: 1,
-    stderr: "incomplete 1/4\nbad record b 2\nbad record c 2\n",
-  })
+  expect_result(input, script, partial(output, [
+    "incomplete 1/4", "bad record b 2", "bad record c 2",
+  ]))
 }
 
 test "`without` shows its counts even if it excludes nothing" with scenarios {
-  input = "depots a\nwords a/b/c/d/e/f/g/hat\nwithout wool\n{usual_limits}"
+  input = "depots a\nwords a/b/c/d/e/f/g/hat\nwithout wool\n{limit_lines()}"
   script = """
     reply a 0 answer
     item A-1 2024-05-02T10:00 red hat
@@ -306,10 +313,8 @@ test "`without` shows its counts even if it excludes nothing" with scenarios {
     match 1 score 1 2024-05-02T10:00 A-1 a red hat
     """
 
-  expect_result(input, script, CommandResult { stdout: "{output}\n" })
+  expect_result(input, script, complete(output))
 }
-
-const longer_limits = "since 2024-05-01T00:00\ndeadline 2000\nattempt 1000\ntries 2\n"
 
 const two_umbrellas = """
   reply north 0 answer
@@ -323,7 +328,7 @@ const two_umbrellas = """
 
 test "`hide empty` leaves out the depots that have nothing, and still counts them" with scenarios {
   input =
-    "depots west north south east\nneed umbrella/brolly\nwords black\nhide empty\n{longer_limits}"
+    "depots west north south east\nneed umbrella/brolly\nwords black\nhide empty\n" + limit_lines()
   output = """
     result complete 4/4 matches 2 shown 2
     depot west complete tries 1 matches 1
@@ -332,11 +337,12 @@ test "`hide empty` leaves out the depots that have nothing, and still counts the
     match 2 score 1 2024-05-02T08:00 W-1 west red brolly
     """
 
-  expect_result(input, two_umbrellas, CommandResult { stdout: "{output}\n" })
+  expect_result(input, two_umbrellas, complete(output))
 }
 
 test "a depot isn't hidden because `show` cuts off its matches" with scenarios {
-  input = "hide empty\ndepots west north south east\nneed umbrella/brolly\nwords black\nshow 1\n{longer_limits}"
+  input = "hide empty\ndepots west north south east\nneed umbrella/brolly\nwords black\nshow 1\n"
+    + limit_lines()
   output = """
     result complete 4/4 matches 2 shown 1
     depot west complete tries 1 matches 1
@@ -344,11 +350,11 @@ test "a depot isn't hidden because `show` cuts off its matches" with scenarios {
     match 1 score 2 2024-05-03T09:00 S-1 south Black umbrella
     """
 
-  expect_result(input, two_umbrellas, CommandResult { stdout: "{output}\n" })
+  expect_result(input, two_umbrellas, complete(output))
 }
 
 test "if every depot is hidden, the result line is the whole output" with scenarios {
-  input = "depots north south\nwords hat\n{longer_limits}hide empty"
+  input = "depots north south\nwords hat\n{limit_lines()}hide empty"
   script = """
     reply north 0 answer
     reply south 0 answer
@@ -356,11 +362,11 @@ test "if every depot is hidden, the result line is the whole output" with scenar
     item S-2 2024-05-02T10:00 scarf
     """
 
-  expect_result(input, script, CommandResult { stdout: "result complete 2/2 matches 0 shown 0\n" })
+  expect_result(input, script, complete("result complete 2/2 matches 0 shown 0"))
 }
 
 test "an empty depot is hidden however many tries it took" with scenarios {
-  input = "depots north south\nwords hat\nhide empty\n{longer_limits}"
+  input = "depots north south\nwords hat\nhide empty\n{limit_lines()}"
   script = """
     reply north 0 fail
     reply north 20 answer
@@ -375,11 +381,11 @@ test "an empty depot is hidden however many tries it took" with scenarios {
     match 1 score 1 2024-05-01T00:00 S-1 south wool hat
     """
 
-  expect_result(input, script, CommandResult { stdout: "{output}\n" })
+  expect_result(input, script, complete(output))
 }
 
 test "a ruled-out word on some other thing doesn't stop a depot being hidden" with scenarios {
-  input = "depots north south\nneed bag\nwithout torn\nhide empty\n{longer_limits}"
+  input = "depots north south\nneed bag\nwithout torn\nhide empty\n{limit_lines()}"
   script = """
     reply north 0 answer
     item N-1 2024-05-02T10:00 torn hat
@@ -394,11 +400,11 @@ test "a ruled-out word on some other thing doesn't stop a depot being hidden" wi
     match 1 score 1 2024-05-04T10:00 S-2 south blue bag
     """
 
-  expect_result(input, script, CommandResult { stdout: "{output}\n" })
+  expect_result(input, script, complete(output))
 }
 
 test "a depot with only excluded items isn't hidden" with scenarios {
-  input = "depots north south\nneed bag\nwithout torn\nhide empty\n{longer_limits}"
+  input = "depots north south\nneed bag\nwithout torn\nhide empty\n{limit_lines()}"
   script = """
     reply north 0 answer
     reply south 0 answer
@@ -410,12 +416,12 @@ test "a depot with only excluded items isn't hidden" with scenarios {
     depot south complete tries 1 matches 0 excluded 1
     """
 
-  expect_result(input, script, CommandResult { stdout: "{output}\n" })
+  expect_result(input, script, complete(output))
 }
 
 test "a depot whose answer is missing isn't hidden" with scenarios {
   (cancel, stopped) = each(("", "deadline"), ("cancel 1200", "cancelled"))
-  input = "depots a b c d e\nwords hat\nhide empty\n{longer_limits}"
+  input = "depots a b c d e\nwords hat\nhide empty\n{limit_lines()}"
   script = """
     reply a 0 answer
     reply b 0 answer
@@ -436,11 +442,7 @@ test "a depot whose answer is missing isn't hidden" with scenarios {
     depot e {stopped} tries 2 matches 0
     """
 
-  expect_result(input, script, CommandResult {
-    stdout: "{output}\n",
-    exit_code: 1,
-    stderr: "incomplete 1/5\nbad record b 1\n",
-  })
+  expect_result(input, script, partial(output, ["incomplete 1/5", "bad record b 1"]))
 }
 
 test "`hide empty` is written exactly so, and at most once" with scenarios {
@@ -450,14 +452,14 @@ test "`hide empty` is written exactly so, and at most once" with scenarios {
     ("hide empty\ndepots north\nwords hat\n\nhide empty\n", 5),
   )
   expect_result(
-    "{lines}{longer_limits}",
+    "{lines}{limit_lines()}",
     "reply north 0 answer\n",
     refused("malformed claim line {number}"),
   )
 }
 
 test "a bad record is named by its place, and its text isn't printed" with scenarios {
-  input = "depots north south\nwords hat\n{longer_limits}"
+  input = "depots north south\nwords hat\n{limit_lines()}"
   script = """
     reply north 0 answer
     item N-1 2024-05-02T10:00 red hat
@@ -474,15 +476,11 @@ test "a bad record is named by its place, and its text isn't printed" with scena
     match 1 score 1 2024-05-02T10:00 S-1 south hat
     """
 
-  expect_result(input, script, CommandResult {
-    stdout: "{output}\n",
-    exit_code: 1,
-    stderr: "incomplete 1/2\nbad record north 2\n",
-  })
+  expect_result(input, script, partial(output, ["incomplete 1/2", "bad record north 2"]))
 }
 
 test "a repeated tag is a bad record, and only the first bad one is named" with scenarios {
-  input = "depots north\nwords hat\n{longer_limits}"
+  input = "depots north\nwords hat\n{limit_lines()}"
   script = """
     reply north 0 answer
     item A 2024-05-02T10:00 hat
@@ -496,15 +494,11 @@ test "a repeated tag is a bad record, and only the first bad one is named" with 
     depot north malformed tries 1 matches 0
     """
 
-  expect_result(input, script, CommandResult {
-    stdout: "{output}\n",
-    exit_code: 3,
-    stderr: "incomplete 0/1\nbad record north 3\n",
-  })
+  expect_result(input, script, nothing(output, ["incomplete 0/1", "bad record north 3"]))
 }
 
 test "empty lines and other replies don't count toward a bad record's place" with scenarios {
-  input = "depots north south\nwords hat\n{longer_limits}"
+  input = "depots north south\nwords hat\n{limit_lines()}"
   script = """
     reply south 0 answer
     item S-1 2024-05-02T10:00 scarf
@@ -525,15 +519,11 @@ test "empty lines and other replies don't count toward a bad record's place" wit
     depot south complete tries 1 matches 0
     """
 
-  expect_result(input, script, CommandResult {
-    stdout: "{output}\n",
-    exit_code: 1,
-    stderr: "incomplete 1/2\nbad record north 2\n",
-  })
+  expect_result(input, script, partial(output, ["incomplete 1/2", "bad record north 2"]))
 }
 
 test "bad records are named in the claim's order" with scenarios {
-  input = "depots west mid east\nneed hat/cap\nwithout torn\nhide empty\n{longer_limits}"
+  input = "depots west mid east\nneed hat/cap\nwithout torn\nhide empty\n{limit_lines()}"
   script = """
     reply east 0 answer
     item E-1 2023-02-29T10:00 hat
@@ -550,16 +540,13 @@ test "bad records are named in the claim's order" with scenarios {
     depot east malformed tries 1 matches 0 excluded 0
     """
 
-  expect_result(input, script, CommandResult {
-    stdout: "{output}\n",
-    exit_code: 1,
-    stderr: "incomplete 1/3\nbad record west 3\nbad record east 1\n",
-  })
+  expect_result(input, script, partial(output, [
+    "incomplete 1/3", "bad record west 3", "bad record east 1",
+  ]))
 }
 
 test "an answer that's late or wasn't asked for has no bad record" with scenarios {
-  input =
-    "depots late north\nwords hat\nsince 2024-05-01T00:00\ndeadline 2000\nattempt 300\ntries 1\n"
+  input = "depots late north\nwords hat\n{limit_lines(deadline: 2000, attempt: 300, tries: 1)}"
   script = """
     reply late 900 answer
     item bad
@@ -575,15 +562,12 @@ test "an answer that's late or wasn't asked for has no bad record" with scenario
     depot north malformed tries 1 matches 0
     """
 
-  expect_result(input, script, CommandResult {
-    stdout: "{output}\n",
-    exit_code: 3,
-    stderr: "incomplete 0/2\nbad record north 1\n",
-  })
+  expect_result(input, script, nothing(output, ["incomplete 0/2", "bad record north 1"]))
 }
 
 test "a word that's in several terms scores for each, in any case" with scenarios {
-  input = "depots a\nneed hat/CAP cap/beanie\nwords Cap/Hat red hat red/pink\nwithout Torn\n{longer_limits}"
+  input = "depots a\nneed hat/CAP cap/beanie\nwords Cap/Hat red hat red/pink\nwithout Torn\n"
+    + limit_lines()
   script = """
     reply a 0 answer
     item A 2024-05-02T10:00 cap CAP
@@ -602,30 +586,27 @@ test "a word that's in several terms scores for each, in any case" with scenario
     match 3 score 2 2024-05-02T10:00 A a cap CAP
     """
 
-  expect_result(input, script, CommandResult { stdout: "{output}\n" })
+  expect_result(input, script, complete(output))
 }
-
-const valid_input =
-  "depots a\nwords hat\nsince 2024-05-01T00:00\ndeadline 300\nattempt 300\ntries 1\n"
 
 test "each refusal has its message, and the first that applies is given" with scenarios {
   with_scenario("reply a 0 fail\nitem A-1 2024-05-02T10:00 hat\n", () => {
     expect run_command("") == refused("usage: one scenario path")
-    expect run_command("s.txt s.txt", input: valid_input) == refused("usage: one scenario path")
-    expect run_command("s.txt", input: valid_input.replace("2024-05-01T00", "2023-02-29T10"))
+    expect run_command("s.txt s.txt", input: shortest_claim) == refused("usage: one scenario path")
+    expect run_command("s.txt", input: shortest_claim.replace("2024-05-01T00", "2023-02-29T10"))
       == refused("malformed claim line 3")
-    expect run_command("s.txt", input: valid_input.replace("since 2024-05-01T00:00\n", ""))
+    expect run_command("s.txt", input: shortest_claim.replace("since 2024-05-01T00:00\n", ""))
       == refused("missing since")
     expect run_command("absent.txt") == refused("missing depots")
-    expect run_command("absent.txt", input: valid_input) == refused("unreadable scenario")
-    expect run_command(".", input: valid_input) == refused("unreadable scenario")
-    expect run_command("s.txt", input: valid_input) == refused("malformed scenario line 2")
+    expect run_command("absent.txt", input: shortest_claim) == refused("unreadable scenario")
+    expect run_command(".", input: shortest_claim) == refused("unreadable scenario")
+    expect run_command("s.txt", input: shortest_claim) == refused("malformed scenario line 2")
   })
 }
 
 test "a conflict comes after a malformed or missing line, and before the scenario" with scenarios {
-  input = "depots a\nwithout torn CAP Red\nwords red\nneed hat/cap\n{usual_limits}"
-  malformed = "depots a\nwithout hat\nwords hat\nneed a/a/a/a/a/a/a/a/a\n{usual_limits}"
+  input = "depots a\nwithout torn CAP Red\nwords red\nneed hat/cap\n{limit_lines()}"
+  malformed = "depots a\nwithout hat\nwords hat\nneed a/a/a/a/a/a/a/a/a\n{limit_lines()}"
   with_scenario(each("not a scenario line\n", "reply a 0 answer\n"), () => {
     expect run_command("s.txt", input: input) == refused("conflicting word CAP")
     expect run_command("absent.txt", input: input) == refused("conflicting word CAP")
@@ -636,7 +617,7 @@ test "a conflict comes after a malformed or missing line, and before the scenari
 
 test "output that's lost doesn't pass for a result" with scenarios {
   with_scenario("reply a 100 answer", () => {
-    process = start_command("s.txt", piped_input: valid_input)
+    process = start_command("s.txt", piped_input: shortest_claim)
     process.close_output()
     expect process.wait_for_exit(1s) == 4 and process.stderr().starts_with("output lost")
   })
@@ -644,7 +625,7 @@ test "output that's lost doesn't pass for a result" with scenarios {
 
 test "a bad record is named even if the output is lost" with scenarios {
   with_scenario("reply a 100 answer\nitem broken", () => {
-    process = start_command("s.txt", piped_input: valid_input)
+    process = start_command("s.txt", piped_input: shortest_claim)
     process.close_output()
     expect process.wait_for_exit(1s) == 4
     expect process.stderr().lines()[..] is [first, "bad record a 1"]
@@ -653,7 +634,8 @@ test "a bad record is named even if the output is lost" with scenarios {
 }
 
 test "`hide empty` keeps the depots with an excluded item or a missing answer" with scenarios {
-  input = "depots a b c d e\nneed bag\nwithout torn\nhide empty\nsince 2024-05-01T00:00\ndeadline 3000\nattempt 300\ntries 1\n"
+  input = "depots a b c d e\nneed bag\nwithout torn\nhide empty\n"
+    + limit_lines(deadline: 3000, attempt: 300, tries: 1)
   script = """
     reply a 0 answer
     item A-1 2024-05-02T10:00 torn hat
@@ -671,15 +653,11 @@ test "`hide empty` keeps the depots with an excluded item or a missing answer" w
     depot d timeout tries 1 matches 0 excluded 0
     """
 
-  expect_result(input, script, CommandResult {
-    stdout: "{output}\n",
-    exit_code: 1,
-    stderr: "incomplete 3/5\n",
-  })
+  expect_result(input, script, partial(output, ["incomplete 3/5"]))
 }
 
 test "the last call decides a depot's status, and a bad answer isn't retried" with scenarios {
-  input = "depots a b c d\nwords hat\nsince 2024-05-01T00:00\ndeadline 3000\nattempt 300\ntries 2\n"
+  input = "depots a b c d\nwords hat\n{limit_lines(deadline: 3000, attempt: 300, tries: 2)}"
   script = """
     reply a 300 answer
     item A-1 2024-05-02T10:00 red hat
@@ -704,15 +682,11 @@ test "the last call decides a depot's status, and a bad answer isn't retried" wi
     match 1 score 1 2024-05-02T10:00 A-2 a blue hat
     """
 
-  expect_result(input, script, CommandResult {
-    stdout: "{output}\n",
-    exit_code: 1,
-    stderr: "incomplete 1/4\nbad record d 1\n",
-  })
+  expect_result(input, script, partial(output, ["incomplete 1/4", "bad record d 1"]))
 }
 
 test "the deadline wins a tie with a reply and the cancellation" with scenarios {
-  input = "depots a b\nwords hat\nsince 2024-05-01T00:00\ndeadline 400\nattempt 1000\ntries 2\n"
+  input = "depots a b\nwords hat\n{limit_lines(deadline: 400, attempt: 1000, tries: 2)}"
   script = """
     cancel 400
     reply a 400 answer
@@ -725,15 +699,11 @@ test "the deadline wins a tie with a reply and the cancellation" with scenarios 
     depot b deadline tries 1 matches 0
     """
 
-  expect_result(input, script, CommandResult {
-    stdout: "{output}\n",
-    exit_code: 3,
-    stderr: "incomplete 0/2\n",
-  })
+  expect_result(input, script, nothing(output, ["incomplete 0/2"]))
 }
 
 test "every first call starts, even if the operator cancels at once" with scenarios {
-  input = "depots a b\nwords hat\nsince 2024-05-01T00:00\ndeadline 60000\nattempt 60000\ntries 5\n"
+  input = "depots a b\nwords hat\n{limit_lines(deadline: 60000, attempt: 60000, tries: 5)}"
   script = """
     reply a 5000 answer
     item A-1 2024-05-02T10:00 hat
@@ -746,16 +716,12 @@ test "every first call starts, even if the operator cancels at once" with scenar
     depot b cancelled tries 1 matches 0
     """
 
-  expect_result(input, script, CommandResult {
-    stdout: "{output}\n",
-    exit_code: 3,
-    stderr: "incomplete 0/2\n",
-  })
+  expect_result(input, script, nothing(output, ["incomplete 0/2"]))
 }
 
 test "matches of one score rank by time, however distant, and then by tag in ASCII order"
     with scenarios {
-  input = "depots a\nwords hat\nsince 0001-01-01T00:00\ndeadline 2000\nattempt 1000\ntries 1\n"
+  input = "depots a\nwords hat\n{limit_lines(tries: 1, since: "0001-01-01T00:00")}"
   script = """
     reply a 0 answer
     item A 9999-12-31T23:59 hat
@@ -777,11 +743,12 @@ test "matches of one score rank by time, however distant, and then by tag in ASC
     match 6 score 1 9999-12-31T23:59 A a hat
     """
 
-  expect_result(input, script, CommandResult { stdout: "{output}\n" })
+  expect_result(input, script, complete(output))
 }
 
 test "words that look alike are told apart in a long claim" with scenarios {
-  input = "depots a b\nneed bag/rucksack/backpack/holdall/satchel/tote/case/pack\nwords black/navy/grey/charcoal/dark leather/suede/canvas/nylon zip/zipped hat\nwithout torn\nsince 2024-05-01T00:00\ndeadline 2000\nattempt 1000\ntries 1\n"
+  input = "depots a b\nneed bag/rucksack/backpack/holdall/satchel/tote/case/pack\nwords black/navy/grey/charcoal/dark leather/suede/canvas/nylon zip/zipped hat\nwithout torn\n"
+    + limit_lines(tries: 1)
   script = """
     reply a 0 answer
     item A-1 2024-05-02T08:00 big black hat
@@ -802,17 +769,17 @@ test "words that look alike are told apart in a long claim" with scenarios {
     match 3 score 1 2024-05-02T09:00 A-2 a blank hot BAG
     """
 
-  expect_result(input, script, CommandResult { stdout: "{output}\n" })
+  expect_result(input, script, complete(output))
 }
 
 test "`item` needs its space, even after an empty record" with scenarios {
-  input = "depots a\nwords hat\nsince 2024-05-01T00:00\ndeadline 2000\nattempt 1000\ntries 1\n"
+  input = "depots a\nwords hat\n{limit_lines(tries: 1)}"
   script = "cancel 900\nreply a 0 answer\n\nitem \nitem\ncancel 900\n"
   expect_result(input, script, refused("malformed scenario line 5"))
 }
 
 test "the argument is a path, even if it looks like an option" with scenarios {
-  input = "depots a\nwords hat\nsince 2024-05-01T00:00\ndeadline 2000\nattempt 1000\ntries 1\n"
+  input = "depots a\nwords hat\n{limit_lines(tries: 1)}"
   script = "reply a 0 answer\nitem A-1 2024-05-02T10:00 hat"
   output = """
     result complete 1/1 matches 1 shown 1
@@ -821,7 +788,7 @@ test "the argument is a path, even if it looks like an option" with scenarios {
     """
 
   scenarios.run(main, autostart: false, files: [("--help", script)], () => {
-    expect run_command("--help", input: input) == CommandResult { stdout: "{output}\n" }
+    expect run_command("--help", input: input) == complete(output)
   })
 }
 
@@ -855,7 +822,7 @@ fn is_empty_depot_line(line: Str) -> Bool {
 }
 
 test "the order in which calls end doesn't change the output (P5)" with scenarios {
-  input = "depots c a b\nwords hat\nsince 2024-05-01T00:00\ndeadline 60000\nattempt 60000\ntries 2"
+  input = "depots c a b\nwords hat\n{limit_lines(deadline: 60000, attempt: 60000, tries: 2)}"
   script = """
     reply a {each(0, 100, 200)} answer
     item X 2024-05-02T10:00 hat a
@@ -876,7 +843,7 @@ test "the order in which calls end doesn't change the output (P5)" with scenario
     """
 
   with_scenario(script, () => {
-    result = simulate(only: [], () => run_command("s.txt", input: "{input}\nshow 2"))
-    expect result == CommandResult { stdout: "{output}\n" }
+    result = simulate(only: [], () => run_command("s.txt", input: "{input}show 2"))
+    expect result == complete(output)
   })
 }
