@@ -55,14 +55,14 @@ pub fn gather(query: Query) -> List<Search> uses Outside, Clock.monotonic, tasks
 
   started = Clock.monotonic()
   deadline = started + query.deadline
+
+  // The searches and the wait for the operator run side by side, and whichever ends first stops the
+  // other. Each search keeps the deadline by itself.
   var was_cancelled = false
   searches = with FirstCalls = Countdown { left: query.depots.size } {
     tasks.cancel_when_with(
       edit was_cancelled,
-      () => tasks.cancel_when(
-        () => tasks.map(query.depots, depot => search_depot(depot, query, started, deadline)),
-        keep_timers_punctual,
-      ),
+      () => search_all(query, started, deadline),
       (edit heard) => { heard = wait_for_cancellation(deadline) },
     )
   }
@@ -78,6 +78,16 @@ pub fn gather(query: Query) -> List<Search> uses Outside, Clock.monotonic, tasks
   } else {
     search
   })
+}
+
+// Searches every depot at once, and returns when they've all ended.
+fn search_all(query: Query, started: MonotonicTime, deadline: MonotonicTime) -> List<Search> {
+  // This never stops the searches, since `keep_timers_punctual` never ends by itself. `cancel_when`
+  // is only here to run it alongside them, and to stop it afterward.
+  tasks.cancel_when(
+    () => tasks.map(query.depots, depot => search_depot(depot, query, started, deadline)),
+    keep_timers_punctual,
+  )
 }
 
 // Linux lets a sleeping program oversleep by a thousandth of the time, and by five thousandths
