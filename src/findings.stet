@@ -1,11 +1,10 @@
 // Examines how one depot's search ended, and finds the matches in its answer (R2, R4). The code
 // comes first, then the terms that its claims use, and then the proof of P7.
-import ./gather { Outcome }
 import ./matching
 import ./query { Query }
 import ./ranking { Match }
 import ./records { Record }
-import ./status { Status }
+import ./status { Outcome, Status }
 import ./word_rules { is_present }
 
 pub data Findings {
@@ -33,7 +32,7 @@ pub fn examine(query: Query, depot: Str, outcome: Outcome) -> Findings {
 
   match outcome {
     :answered(answer) => examine_answer(query, depot, answer.value)
-    :garbled => Findings { status: :malformed }
+    :malformed => Findings { status: :malformed }
     :failed => Findings { status: :failed }
     :timeout => Findings { status: :timeout }
     :deadline => Findings { status: :deadline }
@@ -67,7 +66,7 @@ fn find_matches(query: Query, depot: Str, valid: [Record]) -> Findings {
 pub spec fn status_for(outcome: Outcome) -> Status {
   match outcome {
     :answered(answer) => if records.is_valid_answer(answer.value) { :complete } else { :malformed }
-    :garbled => :malformed
+    :malformed => :malformed
     :failed => :failed
     :timeout => :timeout
     :deadline => :deadline

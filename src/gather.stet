@@ -4,12 +4,10 @@
 // Answers are only collected here. Tasks share one core, so checking a large answer while other
 // calls were under way would use up their time. That changes no retry, since no answer is retried.
 import tasks
-import ./outside { Answer, Outside }
+import ./outside { Outside }
 import ./query { Query }
-import ./status { Ending, may_retry }
+import ./status { Outcome, ending_of, may_retry }
 
-// `garbled` is a reply that broke on its way, before it could be read as records.
-pub type Outcome = answered(Answer) | garbled | failed | timeout | deadline | cancelled
 pub data Search { depot: Text, calls: Int, outcome: Outcome }
 
 // Counts the depots whose first call hasn't started. A cancellation waits for those (R1).
@@ -138,7 +136,7 @@ fn search_depot(
   // up, or the gather has ended.
   claim last Outside.search returned reply and match result.outcome {
     :answered(answer) => reply == :answered(answer)
-    :garbled => reply is :malformed
+    :malformed => reply is :malformed
     :failed => reply is :failed and result.calls == query.tries
     :timeout => reply is :timed_out and result.calls == query.tries
     :deadline => has_met_deadline(deadline)
@@ -180,17 +178,8 @@ fn call(depot: Str, attempt_limit: MonotonicTime, deadline: MonotonicTime) -> Ou
   match tasks.limit_waits(time_left, () => Outside.search(depot)) {
     :answered(answer) => :answered(answer)
     :failed => :failed
-    :malformed => :garbled
+    :malformed => :malformed
     :timed_out => if attempt_limit < deadline { :timeout } else { :deadline }
     :canceled => :cancelled
   }
-}
-
-// Returns none if it was the gather that ended, and not the call.
-table ending_of(outcome: Outcome) -> Ending? {
-  :answered(_)            => :answer
-  :garbled                => :malformed
-  :failed                 => :failure
-  :timeout                => :timeout
-  :deadline or :cancelled => none
 }

@@ -133,7 +133,7 @@ test "a reply that broke on its way isn't retried" {
   Outside.search.answer_next(:malformed)
   asked = sample_query(two_tries)
   with Script = scenario.parse("reply a 0 answer\nreply b 0 answer"), Outside = Player {} {
-    expect gather(asked).map(describe) == ["garbled 1", "answered 1"]
+    expect gather(asked).map(describe) == ["malformed 1", "answered 1"]
   }
 }
 

@@ -23,7 +23,7 @@ test "the counts are taken before `show` is applied" {
 test "every depot whose answer is missing is named, and contributes nothing" {
   searches = [
     answered("a", ["X 2024-05-02T10:00 hat", "broken"]),
-    Search { depot: "b", calls: 1, outcome: :garbled },
+    Search { depot: "b", calls: 1, outcome: :malformed },
     Search { depot: "c", calls: 2, outcome: :failed },
     Search { depot: "d", calls: 3, outcome: :timeout },
     Search { depot: "e", calls: 4, outcome: :deadline },
@@ -48,7 +48,7 @@ test "only a depot whose answer could be read has a bad record" {
     Search {
       depot: "c",
       calls: 1,
-      outcome: each(:garbled, :failed, :timeout, :deadline, :cancelled),
+      outcome: each(:malformed, :failed, :timeout, :deadline, :cancelled),
     },
   ]
   expect report(sample_query(), searches).depots.map(depot => depot.bad_record) == [2, none, none]
@@ -60,7 +60,7 @@ test "a depot that isn't complete has excluded nothing" {
     Search {
       depot: "b",
       calls: 1,
-      outcome: each(:garbled, :failed, :timeout, :deadline, :cancelled),
+      outcome: each(:malformed, :failed, :timeout, :deadline, :cancelled),
     },
   ]
   lines =

@@ -1,9 +1,9 @@
 test may_retry {
-  :failure, 1, 2   => true
+  :failed, 1, 2    => true
   :timeout, 4, 5   => true
-  :failure, 2, 2   => false
+  :failed, 2, 2    => false
   :timeout, 1, 1   => false
-  :answer, 1, 5    => false
+  :answered, 1, 5  => false
   :malformed, 1, 5 => false
 }
 
