@@ -74,8 +74,8 @@ printed. They don't show that the program ends, or that it has enough memory.
 - Each depot is called from 1 to `tries` times. It's called again exactly after a failure or a timeout,
   while it has tries left and its search hasn't been stopped. An answer that a call returned is never
   dropped.
-- A depot is `complete` exactly if it answered with no bad record, and only such a depot has matches. The
-  report has the place of the first bad record in every other answer.
+- A depot is `complete` exactly if it answered with no bad record, and only such a depot has matches. If an
+  answer has a bad record, the report has the place of the first.
 - The matches are exactly the records that have one of the claim's terms, every `need` term and no
   `without` word, and came in at or after `since`. Each scores the number of different terms that it has.
 - Given the same answers, adding `without` only removes matches, and counts each one as excluded.

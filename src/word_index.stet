@@ -47,6 +47,8 @@ pub fn WordIndex.new(take groups: List<List<Text>>) -> WordIndex {
   var groups_by_word = Map<Text, u64>(), sketches: u64 = 0
   for at, group in groups {
     invariant every key, _ in groups_by_word { is_lowered(key) and has_bit(sketches, sketch(key)) }
+
+    // Each word is listed for exactly the groups so far that have it.
     invariant every key: Text {
       every k in 0..max_groups {
         is_listed(groups_by_word, key, k) == (k < at and is_in_group(groups, k, key))
